@@ -9,7 +9,7 @@ pub type Beads = List<Bead> where it.size >= 1
 
 // Returns the same loop, read from the bead at `first`.
 pub fn turned(beads: Beads, first: Size) -> Beads {
-  require first < beads.size
+  require first <= beads.size
 
   beads[first..] + beads[..first]
 }

@@ -1,0 +1,42 @@
+// A slow, plain version of the puzzle, written from SPEC.md. It works on text, and calls none of
+// the program's code.
+import random { Rng }
+
+// `rules` is written as in "RB=G GG=Y".
+pub data World { rules: Text, max_beads: Size }
+
+pub fn turns(word: Str) -> List<Text> {
+  List.filled_by(word.size, at => "{word[at..]}{word[..at]}")
+}
+
+// Returns every way to write each necklace that's one move from this one.
+pub fn World.successors(self, word: Str) -> Set<Text> {
+  var found = Set<Text>()
+  for rule in @rules.words() {
+    sides = rule.split('=').list()
+    for (from, to) in [(sides[0], sides[1]), (sides[1], sides[0])] {
+      for turn in turns(word) {
+        rest = turn.strip_prefix(from) else continue
+        if to.size + rest.size <= @max_beads { found.extend(turns("{to}{rest}")) }
+      }
+    }
+  }
+
+  found
+}
+
+// There are only three colors, so that random rules often match.
+pub fn random_word(edit rng: Rng, max_size: Size) -> Text {
+  List.filled_by(rng.between(1, max_size), _ => ["R", "G", "B"][rng.below(3)]).join("")
+}
+
+pub fn random_world(edit rng: Rng) -> World {
+  count = rng.between(1, 4)
+  var rules = List<Text>()
+  while rules.size < count {
+    (left, right) = (random_word(edit rng, 3), random_word(edit rng, 3))
+    if left[0] != right[0] { rules.push("{left}={right}") }
+  }
+
+  World { rules: rules.join(" "), max_beads: rng.between(1, 6) }
+}
