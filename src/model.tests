@@ -25,6 +25,24 @@ pub fn World.successors(self, word: Str) -> Set<Text> {
   found
 }
 
+// Returns the fewest moves to every way of writing each necklace that can be reached. It searches
+// from one end.
+pub fn World.distances(self, start: Str) -> Map<Text, Int> {
+  var distances = Map.of(turns(start), word => (word, 0)), done = 0
+  var queue = turns(start)
+  while done < queue.size {
+    word = copy queue[done]
+    done += 1
+    for next in @successors(word) {
+      if distances.has(next) { continue }
+      distances[next] = distances[word] + 1
+      queue.push(next)
+    }
+  }
+
+  distances
+}
+
 // There are only three colors, so that random rules often match.
 pub fn random_word(edit rng: Rng, max_size: Size) -> Text {
   List.filled_by(rng.between(1, max_size), _ => ["R", "G", "B"][rng.below(3)]).join("")
