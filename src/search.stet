@@ -87,3 +87,10 @@ pub fn shortest_route(rules: Rules, start: Beads, target: Beads) -> List<Move>? 
     if near.edge.size <= far.edge.size { near.spread(rules) } else { far.spread(rules) }
   }
 }
+
+// Returns the canonical form of each necklace whose shortest route from `start` has `moves` moves.
+pub fn necklaces_at_distance(rules: Rules, start: Beads, moves: Size) -> List<Beads> {
+  var wave = Wave.new(start)
+  for _ in 0..moves { wave.spread(rules) }
+  wave.edge
+}

@@ -1,0 +1,85 @@
+// Deals random puzzles, which get harder from level to level.
+import random { Rng }
+import ./necklace { Bead, Beads }
+import ./puzzle { Puzzle }
+import ./rules { Rule, Rules }
+import ./search
+
+pub const last_level = 10
+
+pub type Level = Int where 1 <= it <= last_level
+
+data Difficulty { par: Size, colors: Size, rule_count: Size, max_beads: Size }
+
+table difficulty(level: Level) -> Difficulty {
+  1  => Difficulty { par: 2, colors: 3, rule_count: 2, max_beads: 6 }
+  2  => Difficulty { par: 3, colors: 3, rule_count: 2, max_beads: 6 }
+  3  => Difficulty { par: 3, colors: 4, rule_count: 3, max_beads: 7 }
+  4  => Difficulty { par: 4, colors: 4, rule_count: 3, max_beads: 7 }
+  5  => Difficulty { par: 5, colors: 4, rule_count: 3, max_beads: 8 }
+  6  => Difficulty { par: 5, colors: 4, rule_count: 4, max_beads: 8 }
+  7  => Difficulty { par: 6, colors: 5, rule_count: 4, max_beads: 8 }
+  8  => Difficulty { par: 7, colors: 5, rule_count: 4, max_beads: 9 }
+  9  => Difficulty { par: 8, colors: 5, rule_count: 5, max_beads: 9 }
+  10 => Difficulty { par: 10, colors: 5, rule_count: 5, max_beads: 10 }
+}
+
+const all_colors: List<Bead> = ['R', 'G', 'B', 'Y', 'P']
+
+// How many beads are on each side of a rule. Two for one is the easiest to read, so it's commonest.
+const rule_shapes = [(2, 1), (2, 1), (2, 1), (2, 2), (2, 2), (3, 1), (3, 2)]
+
+// With fewer beads than this, a necklace doesn't look like a loop.
+const min_beads = 4
+
+const min_opening_moves = 3
+
+pub fn deal(level: Level, edit rng: Rng) -> Puzzle {
+  loop {
+    if propose(difficulty(level), edit rng) is some(puzzle) and is_varied(puzzle) { return puzzle }
+  }
+}
+
+// Draws rules and one necklace, and then another from among those that are `par` moves away.
+fn propose(wanted: Difficulty, edit rng: Rng) -> Puzzle? {
+  colors = all_colors[..wanted.colors]
+  list = try random_rules(wanted.rule_count, colors, edit rng)
+  rules = Rules { list, max_beads: wanted.max_beads }
+  size = rng.between(max(min_beads, wanted.max_beads - 3), wanted.max_beads - 1)
+  first = random_beads(size, colors, edit rng)
+  distant = search.necklaces_at_distance(rules, first, wanted.par)
+  chosen = try rng.choice(distant.filter(beads => beads.size >= min_beads))
+  second = necklace.turned(chosen, rng.below(chosen.size))
+
+  // The second is usually the longer, so without this the player would nearly always add beads.
+  if rng.chance(0.5) { Puzzle.of(rules, first, second) } else { Puzzle.of(rules, second, first) }
+}
+
+// A puzzle is dull if a necklace is all one color, if it opens with little to choose from, or if
+// its solution leaves out more than one rule.
+fn is_varied(puzzle: Puzzle) -> Bool {
+  rules_used = Set.of(puzzle.solution.map(move => move.rule)).size
+  Set.of(puzzle.start).size > 1
+    and Set.of(puzzle.target).size > 1
+    and puzzle.rules.legal_moves(puzzle.start).size >= min_opening_moves
+    and rules_used >= max(2, puzzle.rules.list.size - 1)
+}
+
+// Returns none if it draws the same side twice, or two sides of a rule that begin alike.
+fn random_rules(count: Size, colors: [Bead], edit rng: Rng) -> List<Rule>? {
+  var list = List<Rule>(), sides = Set<Beads>()
+  for _ in 0..count {
+    (left_size, right_size) = rule_shapes[rng.below(rule_shapes.size)]
+    left = random_beads(left_size, colors, edit rng)
+    right = random_beads(right_size, colors, edit rng)
+    if left[0] == right[0] or sides.has(left) or sides.has(right) { return none }
+    sides.extend([left, right])
+    list.push(Rule { left, right })
+  }
+
+  list.sorted_by(rule => (rule.left.size, rule.right.size))
+}
+
+fn random_beads(size: Size, colors: [Bead], edit rng: Rng) -> Beads {
+  List.filled_by(size, _ => colors[rng.below(colors.size)])
+}
