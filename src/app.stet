@@ -1,0 +1,101 @@
+// What the player has selected, and what she can do. This module knows nothing about keys or the
+// screen.
+import random { Rng }
+import ./game { Game, Hint }
+import ./levels { Level }
+import ./puzzle { Puzzle }
+import ./rules { Move }
+
+pub type Action =
+  | clockwise
+  | counterclockwise
+  | next_rule
+  | previous_rule
+  | pick_rule(Size)
+  | next_fit
+  | apply
+  | undo
+  | restart
+  | hint
+  | next_puzzle
+  | harder
+  | easier
+
+pub type App {
+  pub readonly game: Game,
+  pub readonly level: Level,
+  // The cursor and the chosen rule. This is the move that's previewed and applied.
+  pub readonly selected: Move = Move { rule: 0, at: 0 },
+  // It's forgotten as soon as the necklace changes.
+  pub readonly hint: Hint? = none,
+  pub readonly hints_used: Size = 0,
+  rng: Rng,
+}
+
+pub fn App.new(level: Level, take rng: Rng) -> App {
+  puzzle = levels.deal(level, edit rng)
+  App.with_puzzle(puzzle, level, rng)
+}
+
+pub fn App.with_puzzle(take puzzle: Puzzle, level: Level, take rng: Rng) -> App {
+  App { game: Game.new(puzzle), level, rng }
+}
+
+pub fn App.act(edit self, action: Action) {
+  match action {
+    :undo => @undo()
+    :restart => while not @game.moves.is_empty() { @undo() }
+    :next_puzzle => if @game.is_won() and @level < levels.last_level {
+      @deal(@level + 1)
+    } else {
+      @deal(@level)
+    }
+    :harder => if @level < levels.last_level { @deal(@level + 1) }
+    :easier => if @level > 1 { @deal(@level - 1) }
+
+    // The rest are ignored after a win, so that a stray key can't spoil it.
+    _ if @game.is_won() => {}
+    :clockwise => @selected.at = (@selected.at + 1) % @game.beads.size
+    :counterclockwise => @selected.at = (@selected.at - 1).floor_mod(@game.beads.size)
+    :next_rule => @selected.rule = (@selected.rule + 1) % @rule_count()
+    :previous_rule => @selected.rule = (@selected.rule - 1).floor_mod(@rule_count())
+    :pick_rule(rule) => if rule < @rule_count() { @selected.rule = rule }
+    :next_fit => @go_to_next_fit()
+    :apply => @apply()
+    :hint => @ask_for_hint()
+  }
+}
+
+// Returns each place where the chosen rule can be played, clockwise from the clasp.
+pub fn App.places_that_fit(self) -> List<Size> {
+  legal = @game.puzzle.rules.legal_moves(@game.beads)
+  legal.filter(move => move.rule == @selected.rule).map(move => move.at)
+}
+
+fn App.rule_count(self) -> Size { @game.puzzle.rules.list.size }
+
+fn App.deal(edit self, level: Level) { self = App.new(level, @rng) }
+
+fn App.go_to_next_fit(edit self) {
+  places = @places_that_fit()
+  @selected.at = places.first_where(at => at > @selected.at) else places.first() else return
+}
+
+fn App.apply(edit self) {
+  if not @game.play(@selected) { return }
+  @selected.at = @selected.landing(@game.beads)
+  @hint = none
+}
+
+fn App.undo(edit self) {
+  @selected = @game.undo() else return
+  @hint = none
+}
+
+// Asking again about the same necklace isn't counted.
+fn App.ask_for_hint(edit self) {
+  if @hint is none { @hints_used += 1 }
+  hint = @game.hint() else panic("a game that isn't won has a hint")
+  @selected = hint.move
+  @hint = hint
+}

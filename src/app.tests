@@ -1,0 +1,67 @@
+import ./fixtures { beads, puzzle_of }
+
+// Par is 2: rule 0 at the last bead, and then rule 1 at the last bead.
+fn after(actions: [Action], level: Level = 1) -> App {
+  var app = App.with_puzzle(puzzle_of("RB=G GG=Y", 5, "BGPR", "YP"), level, random.new(0))
+  for action in actions { app.act(action) }
+  app
+}
+
+const win: List<Action> = [:hint, :apply, :hint, :apply]
+
+test "the cursor goes round the loop in both directions" {
+  expect after([:clockwise]).selected.at == 1 and after([:counterclockwise]).selected.at == 3
+  expect after([:counterclockwise, :clockwise]).selected.at == 0
+}
+
+test "a rule is picked by number or by stepping, and a missing one is ignored" {
+  expect after([:pick_rule(1)]).selected.rule == 1 and after([:pick_rule(2)]).selected.rule == 0
+  expect after([:previous_rule]).selected.rule == 1
+  expect after([:next_rule]).selected.rule == 1
+    and after([:next_rule, :next_rule]).selected.rule == 0
+}
+
+test "the cursor jumps to each place that the rule fits, and stays if there's none" {
+  expect after([:next_fit]).selected.at == 1 and after([:next_fit, :next_fit]).selected.at == 3
+  expect after([:next_fit, :next_fit, :next_fit]).selected.at == 1
+  expect after([:clockwise, :next_rule, :next_fit]).selected.at == 1
+}
+
+test "the cursor stays on the new beads, and undo puts it back" {
+  app = after([:counterclockwise, :apply])
+  expect app.game.beads == beads("GPG") and app.selected.at == 2
+  expect after([:counterclockwise, :apply, :next_rule, :undo]).selected == Move { rule: 0, at: 3 }
+}
+
+test "a hint selects its move, counts once, and goes when the necklace changes" {
+  app = after([:hint, :clockwise, :hint])
+  expect app.selected == Move { rule: 0, at: 3 } and app.hints_used == 1 and app.hint is not none
+  expect after([:hint, :apply]).hint is none and after([:hint, :apply, :hint, :undo]).hint is none
+}
+
+test "a win can be undone or restarted, but not played on" {
+  expect after(win).game.is_won() and after(win + [:apply, :hint, :clockwise]).game.moves.size == 2
+  expect after(win + [:undo]).game.moves.size == 1
+  expect after(win + [:restart]).game == after([]).game
+}
+
+test "the next puzzle is a level up only after a win" {
+  expect after(win + [:next_puzzle]).level == 2 and after(win + [:next_puzzle]).hints_used == 0
+  expect after([:next_puzzle]).level == 1 and after([:next_puzzle]).game != after([]).game
+  expect after([:next_puzzle, :next_puzzle]).game != after([:next_puzzle]).game
+  expect after(win + [:next_puzzle], level: 10).level == 10
+}
+
+test "the level can be changed by hand, as far as the first and the last" {
+  expect after([:harder]).level == 2 and after([:harder, :easier]).level == 1
+  expect after([:easier]).game == after([]).game
+  expect after([:harder], level: 10).game == after([]).game
+}
+
+test "the selection is always a real bead and rule" (seed: u64, actions: List<Action>) {
+  var app = App.new(1, random.new(seed))
+  for action in actions {
+    app.act(action)
+    expect app.selected.at < app.game.beads.size and app.selected.rule < app.rule_count()
+  }
+}
