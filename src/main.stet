@@ -3,24 +3,33 @@
 // Plays the necklace swap puzzle on the terminal until the player quits.
 import cli
 import io
+import random
 import screen_io { ScreenIo }
 import terminal
 import extra/term_ui as ui
-import ./necklace { Beads }
+import ./app { App }
+import ./levels { Level }
 import ./view
 
 // Turn one necklace into another in as few swaps as you can.
-data Options is cli.Cli {}
+data Options {
+  level: Level = 1,  // start at level N, from 1 to 10
+  seed: u64?,        // deal the same puzzles each time
+}
+
+Options is cli.Cli
 
 // How long the program has to finish after a signal such as SIGTERM.
 const time_to_stop = 5s
 
 // Takes over the terminal, runs the view until it ends, and then puts the terminal back.
-fn run_on_screen(edit beads: Beads) -> ui.Ending {
+fn run_on_screen(edit app: App) -> ui.Ending {
   (ending, received) = terminal.full_screen(time_to_stop, screen => with ScreenIo = screen.io() {
-    ui.run(edit beads, (edit draft, edit provider) => with ui.View = edit provider {
-      view.show(edit draft)
-    })
+    ui.run(
+      edit app,
+      ui.Options { uses_mouse: false },
+      (edit draft, edit provider) => with ui.View = edit provider { view.show(edit draft) },
+    )
   })
 
   // If a signal stopped the program, it exits by that signal once main has returned.
@@ -29,9 +38,9 @@ fn run_on_screen(edit beads: Beads) -> ui.Ending {
 }
 
 fn main() -> u8 {
-  _ = cli.read<Options>("necklace") catch e { return cli.report(e) }
-  var beads: Beads = ['R', 'G', 'B']
-  ending = run_on_screen(edit beads) catch e {
+  options = cli.read<Options>("necklace") catch e { return cli.report(e) }
+  var app = App.new(options.level, random.new(options.seed else Random.bytes(8).load_le64(0)))
+  ending = run_on_screen(edit app) catch e {
     return io.report(1, "necklace: can't use the terminal: {e}")
   }
 

@@ -2,6 +2,7 @@
 import sockets { FakeSignals }
 import system { FakeEnv, FakeLog, FakeStdin, FakeStdout }
 import unix { FakeTerminal }
+import extra/tui
 
 with Env = FakeEnv.new(),
   Log = FakeLog.new(),
@@ -16,6 +17,25 @@ test "q quits, and the terminal is put back" {
   Stdin.after(2s, "q")
   expect main() == 0 and Terminal.mode is :normal
   expect Stdout.out.contains("Yours")
+}
+
+test "the options choose the level and the puzzle" {
+  run_as_written()
+  Env.arguments = ["--level", "4", "--seed", "7"]
+  Stdin.after(1s, "q")
+  expect main() == 0
+
+  var screen = tui.Pane.new(80, 24, 0), session = ui.Session.new((80, 24))
+  var app = App.new(4, random.new(7))
+  _ = screen.push(Stdout.out.cut_bytes("\x1b[?1049l").0)  // up to where it leaves the full screen
+  expected = session.render((edit provider) => with ui.View = edit provider { view.show(edit app) })
+  expect screen.frame(0).text() == expected.text()
+}
+
+test "a level that doesn't exist is refused" {
+  run_as_written()
+  Env.arguments = ["--level", each("0", "11", "hard")]
+  expect main() == 2
 }
 
 test "Ctrl-C isn't a success" {

@@ -1,10 +1,158 @@
-// What the screen shows, and what each key does.
+// The screen: two necklaces with the rules beside them, and a preview of the selected move below.
 import extra/term_ui as ui
-import ./necklace { Beads }
+import extra/tui { Run, Style }
+import ./app { App }
+import ./keys
+import ./necklace { Bead }
+import ./paint
+import ./rules { Move }
 
-pub fn show(edit beads: Beads) {
-  ui.panel("Yours", height: :fill, () => ui.label(necklace.letters(beads)))
-  if ui.is_pressed(:right, help: "turn") { beads = necklace.turned(beads, 1 % beads.size) }
-  if ui.is_pressed(:char('q'), help: "quit") { ui.quit() }
-  ui.key_help()
+const rules_width = 25
+
+const strong = Style { bold: true }
+const muted = Style { dim: true }
+const good = Style { color: :green, bold: true }
+
+pub fn show(edit app: App) {
+  ui.intercept_keys(event => {
+    :key(key, :plain) = event else return false
+    app.act(keys.action_for(key) else return false)
+    true
+  })
+
+  if ui.is_pressed(:char('q')) { ui.quit() }
+
+  score_line(app)
+  ui.row(height: :fill, () => {
+    necklaces(app)
+    rule_list(app)
+  })
+
+  preview(app)
+  status_line(app)
+  key_line(app)
 }
+
+fn score_line(app: App) {
+  ui.row(gap: 3, padding: (1, 0), () => {
+    ui.label("Necklace Swap", style: strong)
+    ui.label("Level {app.level}")
+    ui.spacer()
+    ui.label("Moves {app.game.moves.size}", style: strong)
+    ui.label("Par {app.game.puzzle.par()}", style: strong)
+  })
+}
+
+fn necklaces(app: App) {
+  title = "Yours: {app.game.beads.size} of {app.game.puzzle.rules.max_beads} beads"
+  ui.panel(title, width: :fill, () => ui.styled_text(paint.strip(app.game.beads)))
+  ui.panel("Target", width: :fill, () => ui.styled_text(paint.strip(app.game.puzzle.target)))
+}
+
+// A tick marks each rule that can be played at the cursor.
+fn rule_list(app: App) {
+  ui.panel("Rules", width: :fixed(rules_width), gap: 1, padding: (0, 1), () => {
+    for index, rule in app.game.puzzle.rules.list {
+      is_chosen = index == app.selected.rule
+      fits = app.game.preview(Move { rule: index, at: app.selected.at }) is not none
+      number = if is_chosen { "▸{index + 1} " } else { " {index + 1} " }
+      line(
+        [Run { text: number, style: if is_chosen { strong } else { muted } }]
+          + padded(rule.left, 3)
+          + [Run { text: " ↔ " }]
+          + padded(rule.right, 2)
+          + [Run { text: if fits and not app.game.is_won() { " ✓" } else { "" }, style: good }]
+      )
+    }
+  })
+}
+
+// Both necklaces are read from the cursor, so that the beads which don't change line up.
+fn preview(app: App) {
+  ui.panel("Preview", height: :fixed(4), padding: (1, 0), () => {
+    if app.game.is_won() { return }
+    rules = app.game.puzzle.rules
+    move = app.selected
+    swap = rules.matching_swap(app.game.beads, move)
+      else return ui.label("Rule {move.rule + 1} doesn't match at this bead.", style: muted)
+
+    after = app.game.preview(move)
+      else return ui.label("No room: a necklace can't have more than {rules.max_beads} beads.")
+
+    width = max(swap.from.size, swap.to.size)
+    is_target = necklace.is_same_loop(after, app.game.puzzle.target)
+    line(preview_row("Now  ", necklace.turned(app.game.beads, move.at), swap.from.size, width))
+    line(
+      preview_row("After", necklace.turned(after, move.landing(after)), swap.to.size, width)
+        + [Run { text: if is_target { "  That's the target!" } else { "" }, style: good }]
+    )
+  })
+}
+
+// Brackets the first `swapped` beads, in a space that's `width` beads wide.
+fn preview_row(title: Str, beads: [Bead], swapped: Size, width: Size) -> List<Run> {
+  [Run { text: "{title} [" }]
+    + padded(beads[..swapped], width)
+    + [Run { text: "]" }]
+    + paint.strip(beads[swapped..])
+}
+
+fn status_line(app: App) {
+  if app.game.is_won() { return ui.label(" {verdict(app)}", style: good) }
+  ui.label(" {advice(app)}", style: strong)
+}
+
+fn verdict(app: App) -> Text {
+  moves = app.game.moves.size
+  over = moves - app.game.puzzle.par()
+  help = if app.hints_used > 0 { ", with {app.hints_used.with_noun("hint", "hints")}" } else { "" }
+  if over == 0 {
+    return "Solved in {moves} moves{help}. That's par: there's no shorter way!"
+  }
+
+  "Solved in {moves} moves{help}. That's {over} over par."
+}
+
+fn advice(app: App) -> Text {
+  if app.hint is some(hint) and hint.move == app.selected {
+    is_on_par = app.game.moves.size + hint.moves_left == app.game.puzzle.par()
+    outlook = if is_on_par { "You can still make par." } else { "To make par, undo instead." }
+    left = hint.moves_left.with_noun("move", "moves")
+    return "Hint: use rule {hint.move.rule + 1} here, with {left} to go. {outlook}"
+  }
+
+  if app.game.preview(app.selected) is not none { return "Press Enter to make this swap." }
+  rule = app.selected.rule + 1
+  if app.places_that_fit().is_empty() {
+    return "Rule {rule} doesn't fit anywhere now. Try another."
+  }
+
+  "Press Tab to go to a place where rule {rule} fits."
+}
+
+fn key_line(app: App) {
+  shortcuts: List<(Str, Str)> = if app.game.is_won() {
+    [("n", "next puzzle"), ("u", "undo"), ("r", "restart"), ("q", "quit")]
+  } else {
+    [
+      ("←→", "move"),
+      ("↑↓", "rule"),
+      ("Enter", "swap"),
+      ("u", "undo"),
+      ("h", "hint"),
+      ("n", "new"),
+      ("q", "quit"),
+    ]
+  }
+
+  line(shortcuts.flat_map(((key, meaning)) => [
+    Run { text: " {key} ", style: strong },
+    Run { text: "{meaning} ", style: muted },
+  ]))
+}
+
+fn padded(beads: [Bead], width: Size) -> List<Run> {
+  paint.strip(beads) + [Run { text: " ".repeat(paint.bead_width * max(width - beads.size, 0)) }]
+}
+
+fn line(take runs: List<Run>) { ui.styled_text(runs, wraps: false) }

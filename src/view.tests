@@ -1,14 +1,69 @@
 // A Session runs the view with no terminal.
-import ./fixtures { beads }
+import random
+import ./fixtures { puzzle_of }
 
-// Returns the text on the screen after these keys are typed.
-fn screen_after(keys: Str) -> Text {
-  var shown: Beads = beads("RGB"), session = ui.Session.new((40, 10))
-  session.send_keys(keys)
-  frame = session.render((edit provider) => with ui.View = edit provider { show(edit shown) })
-  frame.text()
+const left = "\x1b[D"
+const right = "\x1b[C"
+const up = "\x1b[A"
+const down = "\x1b[B"
+
+// Par is 2: rule 1 across the clasp, and then rule 2.
+fn sample(max_beads: Size = 5) -> App {
+  App.with_puzzle(puzzle_of("RB=G GG=Y", max_beads, "BGPR", "YP"), 1, random.new(0))
 }
 
-test "the right arrow turns the necklace" {
-  expect screen_after("").contains("RGB") and screen_after("\x1b[C").contains("GBR")
+fn render(edit session: ui.Session, edit app: App) -> Text {
+  session.render((edit provider) => with ui.View = edit provider { show(edit app) }).text()
+}
+
+// Returns the text on the screen after these keys are typed.
+fn screen_after(keys: Str, take app: App = sample()) -> Text {
+  var session = ui.Session.new((80, 24))
+  session.send_keys(keys)
+  render(edit session, edit app)
+}
+
+test "the screen shows the score, the limit and the rules" {
+  expect screen_after("").contains(each("Level 1", "Moves 0", "Par 2", "Yours: 4 of 5 beads"))
+  expect screen_after("").contains("▸1 ▐R▌▐B▌    ↔ ▐G▌")
+}
+
+test "a tick marks the rule that fits at the cursor" {
+  expect not screen_after("").contains("✓")
+  expect screen_after("{left}{down}").contains(" 1 ▐R▌▐B▌    ↔ ▐G▌    ✓")
+}
+
+test "the preview shows a swap across the clasp, and costs no move" {
+  screen = screen_after(left)
+  expect screen.contains("Now   [▐R▌▐B▌]▐G▌▐P▌") and screen.contains("After [▐G▌   ]▐G▌▐P▌")
+  expect screen.contains("Moves 0") and not screen.contains("That's the target")
+  expect screen_after("{left}\r2").contains("After [▐Y▌   ]▐P▌  That's the target!")
+}
+
+test "the screen says why a move can't be played, and Enter does nothing" {
+  expect screen_after("\r").contains(each("Rule 1 doesn't match", "Press Tab", "Moves 0"))
+  expect screen_after("2").contains("Rule 2 doesn't fit anywhere")
+  expect screen_after("{right}\r", sample(max_beads: 4))
+    .contains(each("more than 4 beads", "Moves 0"))
+}
+
+test "the puzzle can be won with the arrows, the letters or Tab" {
+  keys = each("{left}\r{down}\r", "{left}\r{up}\r", "a s ", "ddd w ", "\t\t\r2\r")
+  expect screen_after(keys).contains("Solved in 2 moves. That's par")
+}
+
+test "a detour counts, unless it's undone" {
+  expect screen_after("d\r\rdd\r2\r").contains("Solved in 4 moves. That's 2 over par.")
+  expect screen_after("d\r{each("u", "\x7f", "r")}dd\r2\r").contains("Solved in 2 moves")
+}
+
+test "a hint says how far there is to go, and whether par is still in reach" {
+  expect screen_after("h").contains("use rule 1 here, with 2 moves to go. You can still make par.")
+  expect screen_after("d\rh").contains("with 3 moves to go. To make par, undo instead.")
+  expect not screen_after("hd").contains("Hint:")
+  expect screen_after("h\rh\r").contains("Solved in 2 moves, with 2 hints.")
+}
+
+test "n, + and - change the level" {
+  expect screen_after(each("h\rh\rn", "+", "=", "++-")).contains("Level 2")
 }

@@ -1,6 +1,6 @@
 // Types into the built program, PROGRAM, on a terminal of its own, and checks what it draws.
 //
-// Keep this to starting, a key or two and quitting. Test whole screens with a ui.Session.
+// It solves a puzzle of the hardest level by following the hints.
 import exec
 import net
 import settings
@@ -28,9 +28,15 @@ fn main() {
   :started(child) = exec.start(program, options) else panic("it didn't start")
   terminal = Exec.stream(child, :input) else panic("it has no terminal")
   var screen = tui.Pane.new(80, 24, 0)
-  wait_for(terminal, edit screen, "RGB")
-  terminal.add("\x1b[C".bytes)
-  wait_for(terminal, edit screen, "GBR")
+  wait_for(terminal, edit screen, "Par 2")
+  terminal.add("+++++++++".bytes)
+  wait_for(terminal, edit screen, "Par 10")
+  for moves in 1..=10 {
+    terminal.add("h\r".bytes)
+    wait_for(terminal, edit screen, "Moves {moves}")
+  }
+
+  wait_for(terminal, edit screen, "Solved in 10 moves, with 10 hints")
   terminal.add("q".bytes)
 
   // Read to the end, since it can't end while the terminal's buffer is full.
