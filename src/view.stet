@@ -5,9 +5,12 @@ import ./app { App }
 import ./keys
 import ./necklace { Bead }
 import ./paint
+import ./ring
 import ./rules { Move }
 
 const rules_width = 25
+const min_columns = 74
+const min_rows = 20
 
 const strong = Style { bold: true }
 const muted = Style { dim: true }
@@ -22,9 +25,16 @@ pub fn show(edit app: App) {
 
   if ui.is_pressed(:char('q')) { ui.quit() }
 
+  ui.with_size((columns, rows) => {
+    if columns >= min_columns and rows >= min_rows { return board(app, columns) }
+    ui.text("Make the window at least {min_columns} by {min_rows}, or press q to quit.")
+  })
+}
+
+fn board(app: App, columns: Size) {
   score_line(app)
   ui.row(height: :fill, () => {
-    necklaces(app)
+    necklaces(app, (columns - rules_width) / 2)
     rule_list(app)
   })
 
@@ -43,15 +53,34 @@ fn score_line(app: App) {
   })
 }
 
-fn necklaces(app: App) {
-  title = "Yours: {app.game.beads.size} of {app.game.puzzle.rules.max_beads} beads"
-  ui.panel(title, width: :fill, () => ui.styled_text(paint.strip(app.game.beads)))
-  ui.panel("Target", width: :fill, () => ui.styled_text(paint.strip(app.game.puzzle.target)))
+// The two panels are the same size, so that their beads are too.
+fn necklaces(app: App, width: Size) {
+  max_beads = app.game.puzzle.rules.max_beads
+  border = if app.game.is_won() { good } else { Style {} }
+  title = "Yours: {app.game.beads.size} of {max_beads} beads"
+  ui.panel(title, width: :fixed(width), border_style: border, () => {
+    ui.canvas((edit frame) => ring.draw(edit frame, app.game.beads, max_beads, marks(app)))
+  })
+
+  ui.panel("Target", width: :fixed(width), border_style: border, () => {
+    ui.canvas((edit frame) => ring.draw(edit frame, app.game.puzzle.target, max_beads))
+  })
+}
+
+// The brackets are on the beads that would be swapped, or else just on the one at the cursor.
+fn marks(app: App) -> ring.Marks {
+  if app.game.is_won() { return ring.Marks {} }
+  swap = app.game.puzzle.rules.matching_swap(app.game.beads, app.selected)
+  ring.Marks {
+    cursor: app.selected.at,
+    bracketed: swap?.from.size else 1,
+    fits: app.places_that_fit(),
+  }
 }
 
 // A tick marks each rule that can be played at the cursor.
 fn rule_list(app: App) {
-  ui.panel("Rules", width: :fixed(rules_width), gap: 1, padding: (0, 1), () => {
+  ui.panel("Rules", width: :fill, gap: 1, padding: (0, 1), () => {
     for index, rule in app.game.puzzle.rules.list {
       is_chosen = index == app.selected.rule
       fits = app.game.preview(Move { rule: index, at: app.selected.at }) is not none

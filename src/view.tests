@@ -67,3 +67,24 @@ test "a hint says how far there is to go, and whether par is still in reach" {
 test "n, + and - change the level" {
   expect screen_after(each("h\rh\rn", "+", "=", "++-")).contains("Level 2")
 }
+
+test "the necklace marks the beads to be swapped, and where else the rule fits" {
+  screen = screen_after(left)
+  expect screen.contains("█[R]█") and screen.contains("█[B]█") and screen.count("•") == 1
+}
+
+test "a window that's too small says so, and the game is still there when it grows" {
+  var app = sample(), session = ui.Session.new(each((73, 24), (80, 19)))
+  expect render(edit session, edit app).contains("at least 74 by 20")
+  session.resize((74, 20))
+  expect render(edit session, edit app).contains("Par 2")
+}
+
+test "nothing is cut off in the smallest window, whatever is typed" (seed: u64, choices: List<u8>) {
+  keys = ["a", "d", "w", "s", "5", "\t", "\r", "h", "h\r", "u", "r", "n", "+", "-"]
+  var app = App.new(1 + Int(seed % 10), random.new(seed)), session = ui.Session.new((74, 20))
+  for choice in choices.first_items(30) {
+    session.send_keys(keys[choice % keys.size])
+    expect not render(edit session, edit app).contains("…")
+  }
+}
