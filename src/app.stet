@@ -20,6 +20,7 @@ pub type Action =
   | next_puzzle
   | harder
   | easier
+  | help
 
 pub type App {
   pub readonly game: Game,
@@ -29,6 +30,7 @@ pub type App {
   // It's forgotten as soon as the necklace changes.
   pub readonly hint: Hint? = none,
   pub readonly hints_used: Size = 0,
+  pub readonly is_help_open: Bool = false,
   rng: Rng,
 }
 
@@ -43,6 +45,7 @@ pub fn App.with_puzzle(take puzzle: Puzzle, level: Level, take rng: Rng) -> App 
 
 pub fn App.act(edit self, action: Action) {
   match action {
+    :help => @is_help_open = true
     :undo => @undo()
     :restart => while not @game.moves.is_empty() { @undo() }
     :next_puzzle => if @game.is_won() and @level < levels.last_level {
@@ -65,6 +68,8 @@ pub fn App.act(edit self, action: Action) {
     :hint => @ask_for_hint()
   }
 }
+
+pub fn App.close_help(edit self) { @is_help_open = false }
 
 // Returns each place where the chosen rule can be played, clockwise from the clasp.
 pub fn App.places_that_fit(self) -> List<Size> {

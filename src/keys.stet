@@ -2,6 +2,19 @@
 import extra/tui { Key }
 import ./app { Action }
 
+pub const descriptions: List<(Text, Text)> = [
+  ("← →  a d", "move around the loop"),
+  ("↑ ↓  w s  1-5", "pick a rule"),
+  ("Tab", "go to the next place where the rule fits"),
+  ("Enter  Space", "make the swap in the preview"),
+  ("u  Backspace", "undo, which is free"),
+  ("r", "restart this puzzle"),
+  ("h", "hint"),
+  ("n", "new puzzle, or the next level after a win"),
+  ("+ -", "harder or easier puzzle"),
+  ("q", "quit"),
+]
+
 pub fn action_for(key: Key) -> Action? {
   match key {
     :right | :char('d') => :clockwise
@@ -17,6 +30,7 @@ pub fn action_for(key: Key) -> Action? {
     :char('n') => :next_puzzle
     :char('+') | :char('=') => :harder
     :char('-') => :easier
+    :char('?') => :help
     else => none
   }
 }

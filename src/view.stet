@@ -19,7 +19,12 @@ const good = Style { color: :green, bold: true }
 pub fn show(edit app: App) {
   ui.intercept_keys(event => {
     :key(key, :plain) = event else return false
-    app.act(keys.action_for(key) else return false)
+    if app.is_help_open {
+      app.close_help()
+    } else {
+      app.act(keys.action_for(key) else return false)
+    }
+
     true
   })
 
@@ -29,6 +34,8 @@ pub fn show(edit app: App) {
     if columns >= min_columns and rows >= min_rows { return board(app, columns) }
     ui.text("Make the window at least {min_columns} by {min_rows}, or press q to quit.")
   })
+
+  if app.is_help_open { help_dialog() }
 }
 
 fn board(app: App, columns: Size) {
@@ -170,6 +177,7 @@ fn key_line(app: App) {
       ("u", "undo"),
       ("h", "hint"),
       ("n", "new"),
+      ("?", "help"),
       ("q", "quit"),
     ]
   }
@@ -178,6 +186,23 @@ fn key_line(app: App) {
     Run { text: " {key} ", style: strong },
     Run { text: "{meaning} ", style: muted },
   ]))
+}
+
+fn help_dialog() {
+  ui.dialog("help", "How to play", width: :fixed(68), () => {
+    ui.text(
+      "Make your necklace into the target in as few moves as you can. It may end up turned, but "
+        + "not flipped. A rule works both ways, on the beads that run clockwise from the arrow, "
+        + "even across the clasp (∞). A dot marks each other place where it fits."
+    )
+
+    ui.separator()
+    for (names, meaning) in keys.descriptions {
+      line([Run { text: names.pad_end(16), style: strong }, Run { text: meaning }])
+    }
+
+    ui.label("Press any key.", style: muted, align: :right)
+  })
 }
 
 fn padded(beads: [Bead], width: Size) -> List<Run> {

@@ -81,10 +81,15 @@ test "a window that's too small says so, and the game is still there when it gro
 }
 
 test "nothing is cut off in the smallest window, whatever is typed" (seed: u64, choices: List<u8>) {
-  keys = ["a", "d", "w", "s", "5", "\t", "\r", "h", "h\r", "u", "r", "n", "+", "-"]
+  keys = ["a", "d", "w", "s", "5", "\t", "\r", "h", "h\r", "u", "r", "n", "+", "-", "?"]
   var app = App.new(1 + Int(seed % 10), random.new(seed)), session = ui.Session.new((74, 20))
   for choice in choices.first_items(30) {
     session.send_keys(keys[choice % keys.size])
     expect not render(edit session, edit app).contains("…")
   }
+}
+
+test "? opens the help, and the key that closes it does nothing else" {
+  expect screen_after("?").contains("How to play")
+  expect screen_after("?{each("n", "d", "q", "?", "\x1b")}") == screen_after("")
 }
