@@ -3,8 +3,11 @@
 import random { Rng }
 import ./game { Game, Hint }
 import ./levels { Level }
+import ./necklace
 import ./puzzle { Puzzle }
 import ./rules { Move }
+
+const spin_steps = 20
 
 pub type Action =
   | clockwise
@@ -31,6 +34,8 @@ pub type App {
   pub readonly hint: Hint? = none,
   pub readonly hints_used: Size = 0,
   pub readonly is_help_open: Bool = false,
+  // After a win, how far her necklace has spun toward the target's position.
+  spin_step: Size = 0,
   rng: Rng,
 }
 
@@ -71,6 +76,23 @@ pub fn App.act(edit self, action: Action) {
 
 pub fn App.close_help(edit self) { @is_help_open = false }
 
+pub fn App.is_spinning(self) -> Bool { @game.is_won() and @spin_step < spin_steps }
+
+pub fn App.advance_spin(edit self) { @spin_step += 1 }
+
+// Returns how many beads clockwise to draw her necklace from its usual position. After a win, it
+// spins the short way round until it lines up with the target.
+pub fn App.spin(self) -> F64 {
+  size = @game.puzzle.target.size
+  for places in 0..size {
+    if necklace.turned(@game.puzzle.target, places) != @game.beads { continue }
+    short_way = if 2 * places <= size { places } else { places - size }
+    return F64(short_way) * F64(@spin_step) / F64(spin_steps)
+  }
+
+  0.0
+}
+
 // Returns each place where the chosen rule can be played, clockwise from the clasp.
 pub fn App.places_that_fit(self) -> List<Size> {
   legal = @game.puzzle.rules.legal_moves(@game.beads)
@@ -94,6 +116,7 @@ fn App.apply(edit self) {
 
 fn App.undo(edit self) {
   @selected = @game.undo() else return
+  @spin_step = 0
   @hint = none
 }
 

@@ -60,15 +60,22 @@ fn nearest(x: F64) -> Int {
   x.round().to_int() else panic("a place on the screen is finite")
 }
 
-// The clasp is at the top, between the last bead and the first.
-pub fn draw(edit frame: Frame, beads: Beads, max_beads: Size, marks: Marks = Marks {}) {
+// The clasp is between the last bead and the first. It's at the top, unless the whole ring is
+// turned clockwise by `spin` beads.
+pub fn draw(
+  edit frame: Frame,
+  beads: Beads,
+  max_beads: Size,
+  marks: Marks = Marks {},
+  spin: F64 = 0.0,
+) {
   layout = Layout.new(frame, max_beads)
   draw_thread(edit frame, layout)
-  (column, row) = layout.cell(0.0)
+  (column, row) = layout.cell(tau * spin / F64(beads.size))
   frame.put(column, row, "∞", Style { bold: true })
 
   for at, bead in beads {
-    angle = tau * (F64(at) + 0.5) / F64(beads.size)
+    angle = tau * (F64(at) + 0.5 + spin) / F64(beads.size)
     is_bracketed =
       marks.cursor is some(cursor) and (at - cursor).floor_mod(beads.size) < marks.bracketed
     draw_bead(edit frame, layout, angle, bead, is_bracketed)

@@ -11,6 +11,7 @@ import ./rules { Move }
 const rules_width = 25
 const min_columns = 74
 const min_rows = 20
+const spin_period = 40ms
 
 const strong = Style { bold: true }
 const muted = Style { dim: true }
@@ -29,6 +30,7 @@ pub fn show(edit app: App) {
   })
 
   if ui.is_pressed(:char('q')) { ui.quit() }
+  if app.is_spinning() and ui.every("spin", spin_period) { app.advance_spin() }
 
   ui.with_size((columns, rows) => {
     if columns >= min_columns and rows >= min_rows { return board(app, columns) }
@@ -66,7 +68,9 @@ fn necklaces(app: App, width: Size) {
   border = if app.game.is_won() { good } else { Style {} }
   title = "Yours: {app.game.beads.size} of {max_beads} beads"
   ui.panel(title, width: :fixed(width), border_style: border, () => {
-    ui.canvas((edit frame) => ring.draw(edit frame, app.game.beads, max_beads, marks(app)))
+    ui.canvas(
+      (edit frame) => ring.draw(edit frame, app.game.beads, max_beads, marks(app), app.spin())
+    )
   })
 
   ui.panel("Target", width: :fixed(width), border_style: border, () => {

@@ -93,3 +93,26 @@ test "? opens the help, and the key that closes it does nothing else" {
   expect screen_after("?").contains("How to play")
   expect screen_after("?{each("n", "d", "q", "?", "\x1b")}") == screen_after("")
 }
+
+// Returns the letters in each row of the panel that begins at this column.
+fn ring_letters(screen: Str, column: Size) -> List<List<Char>> {
+  screen.lines()[2..17].map(row => row.char_list()[column..column + 27].filter(c => c is 'A'..='Z'))
+}
+
+test "after a win, the necklace spins until it lines up with the target" {
+  puzzle = puzzle_of("RB=G", 5, "RBYPP", each("YPPG", "PPGY", "PGYP"))
+  var app = App.with_puzzle(puzzle, 1, random.new(0)), session = ui.Session.new((80, 24))
+
+  // It's won again after an undo.
+  for keys in ["\r", "u\r"] {
+    session.send_keys(keys)
+    var screen = render(edit session, edit app)
+    expect ring_letters(screen, 0) != ring_letters(screen, 27)
+    for _ in 0..25 {
+      session.advance(40ms)
+      screen = render(edit session, edit app)
+    }
+
+    expect ring_letters(screen, 0) == ring_letters(screen, 27) and session.next_timeout() is none
+  }
+}
