@@ -101,7 +101,10 @@ fn draw_bead(edit frame: Frame, layout: Layout, angle: F64, bead: Bead, is_brack
   }
 
   if is_bracketed {
-    frame.put(column - 1, row, "[{Char(bead)}]", paint.letter_style(bead))
+    frame.put(column - 1, row, "[{Char(bead)}]", Style {
+      ..paint.letter_style(bead),
+      reverse: false,
+    })
   } else {
     frame.put(column, row, "{Char(bead)}", paint.letter_style(bead))
   }

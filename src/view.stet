@@ -3,6 +3,7 @@ import extra/term_ui as ui
 import extra/tui { Run, Style }
 import ./app { App }
 import ./keys
+import ./levels
 import ./necklace { Bead }
 import ./paint
 import ./ring
@@ -47,8 +48,8 @@ fn board(app: App, columns: Size) {
     rule_list(app)
   })
 
-  preview(app)
-  status_line(app)
+  if app.game.is_won() { result_panel(app) } else { preview(app) }
+  ui.label(" {advice(app)}", style: strong)
   key_line(app)
 }
 
@@ -110,7 +111,6 @@ fn rule_list(app: App) {
 // Both necklaces are read from the cursor, so that the beads which don't change line up.
 fn preview(app: App) {
   ui.panel("Preview", height: :fixed(4), padding: (1, 0), () => {
-    if app.game.is_won() { return }
     rules = app.game.puzzle.rules
     move = app.selected
     swap = rules.matching_swap(app.game.beads, move)
@@ -137,23 +137,31 @@ fn preview_row(title: Str, beads: [Bead], swapped: Size, width: Size) -> List<Ru
     + paint.strip(beads[swapped..])
 }
 
-fn status_line(app: App) {
-  if app.game.is_won() { return ui.label(" {verdict(app)}", style: good) }
-  ui.label(" {advice(app)}", style: strong)
-}
-
-fn verdict(app: App) -> Text {
+fn result_panel(app: App) {
   moves = app.game.moves.size
   over = moves - app.game.puzzle.par()
   help = if app.hints_used > 0 { ", with {app.hints_used.with_noun("hint", "hints")}" } else { "" }
-  if over == 0 {
-    return "Solved in {moves} moves{help}. That's par: there's no shorter way!"
+  verdict = if over == 0 {
+    "That's par: there's no shorter way!"
+  } else {
+    "That's {over} over par."
   }
 
-  "Solved in {moves} moves{help}. That's {over} over par."
+  ui.panel("Result", height: :fixed(4), padding: (1, 0), border_style: good, () => {
+    ui.label("Solved in {moves} moves{help}. {verdict}", style: good)
+    ui.label("Your rules: {app.game.moves.map(move => "{move.rule + 1}").join(" ")}", style: muted)
+  })
 }
 
 fn advice(app: App) -> Text {
+  if app.game.is_won() {
+    if app.level == levels.last_level {
+      return "That was the last level. Press n for another like it."
+    }
+
+    return "Press n for level {app.level + 1}."
+  }
+
   if app.hint is some(hint) and hint.move == app.selected {
     is_on_par = app.game.moves.size + hint.moves_left == app.game.puzzle.par()
     outlook = if is_on_par { "You can still make par." } else { "To make par, undo instead." }

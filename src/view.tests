@@ -116,3 +116,8 @@ test "after a win, the necklace spins until it lines up with the target" {
     expect ring_letters(screen, 0) == ring_letters(screen, 27) and session.next_timeout() is none
   }
 }
+
+test "a win lists the rules that were used, and says what comes next" {
+  expect screen_after("h\rh\r").contains(each("Your rules: 1 2", "Press n for level 2."))
+  expect screen_after("h\r".repeat(10), App.new(10, random.new(0))).contains("the last level")
+}
