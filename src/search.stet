@@ -1,6 +1,23 @@
 // Finds the fewest moves between two necklaces, by searching breadth first from both of them.
-import ./necklace { Beads, canonical }
+part proofs/search
+
+import ./necklace { Beads, canonical, is_canonical, is_turn }
 import ./rules { Move, Rules }
+
+// `beads` can be made into a turn of `target` in at most this many moves.
+pub spec fn is_within(rules: Rules, beads: Beads, target: Beads, moves: Int) -> Bool {
+  decreases max(moves + 1, 0)
+
+  if moves < 0 { return false }
+  is_turn(beads, target) or any next: Beads {
+    rules.is_step(beads, next) and is_within(rules, next, target, moves - 1)
+  }
+}
+
+// It can be done in this many moves, and in no fewer.
+pub spec fn is_fewest(rules: Rules, beads: Beads, target: Beads, moves: Int) -> Bool {
+  is_within(rules, beads, target, moves) and not is_within(rules, beads, target, moves - 1)
+}
 
 // All the necklaces within `radius` moves of the one that it spread from, in canonical form.
 type Wave {
@@ -10,14 +27,32 @@ type Wave {
 }
 
 fn Wave.new(origin: Beads) -> Wave {
+  claim result.radius == 0
+  claim every rules: Rules {
+    if origin.size <= rules.max_beads { result.is_sound(rules, origin) }
+  }
+
   first = canonical(origin)
-  Wave { depths: Map.of_pairs([(first, 0)]), edge: [first], radius: 0 }
+  proof only_canonical(origin, first)
+  var depths = Map<Beads, Size>()
+  depths[first] = 0
+  Wave { depths, edge: [first], radius: 0 }
 }
 
 fn Wave.spread(edit self, rules: Rules) {
+  claim @is_spread_from(old self, rules)
+
   var next_edge = List<Beads>()
-  for beads in @edge {
-    for next in neighbors(rules, beads) {
+  for done, beads in @edge {
+    invariant (old self).is_extended_by(rules, @depths, next_edge)
+    invariant every key in @edge[..done] { has_neighbors(@depths, rules, key) }
+
+    found = neighbors(rules, beads)
+    for seen, next in found {
+      invariant (old self).is_extended_by(rules, @depths, next_edge)
+      invariant every key in @edge[..done] { has_neighbors(@depths, rules, key) }
+      invariant every key in found[..seen] { @depths.has(key) }
+
       if not @depths.has(next) {
         @depths[next] = @radius + 1
         next_edge.push(next)
@@ -31,31 +66,74 @@ fn Wave.spread(edit self, rules: Rules) {
 
 // Returns the necklaces on a shortest way from `beads` to the wave's origin, with both ends.
 fn Wave.way_back(self, rules: Rules, beads: Beads) -> List<Beads> {
-  var way: List<Beads> = [beads], here = copy beads
+  proved require @depths.has(beads), @has_ways_back(rules)
+  claim result.size == @depths[beads] + 1 and result[0] == beads and is_walk(rules, result)
+  claim every at, stop in result { @depths.get(stop) == @depths[beads] - at }
+
+  var way: List<Beads> = [beads]
   for depth in reverse 0..@depths[beads] {
-    here = neighbors(rules, here).first_where(next => @depths.get(next) == depth)
-      else panic("every move can be reversed")
-    way.push(here)
+    invariant way.size == @depths[beads] + 1 - depth and way[0] == beads and is_walk(rules, way)
+    invariant every at, stop in way { @depths.get(stop) == @depths[beads] - at }
+
+    way.push(@step_back(rules, way[way.size - 1], depth))
   }
 
   way
 }
 
+// Returns a necklace at `depth` that's one move from `beads`.
+fn Wave.step_back(self, rules: Rules, beads: Beads, depth: Size) -> Beads {
+  proved require @has_ways_back(rules), @depths.get(beads) == depth + 1
+  claim rules.is_step(beads, result) and @depths.get(result) == depth
+
+  found = copy neighbors(rules, beads).first_where(next => @depths.get(next) == depth)
+  prove found is not none  // So the `never` is never reached.
+  found else never
+}
+
 // Returns the canonical form of each necklace that's one move away.
 fn neighbors(rules: Rules, beads: Beads) -> List<Beads> {
+  claim every next in result { is_canonical(next) and rules.is_step(beads, next) }
+  claim every next: Beads {
+    if is_canonical(next) and rules.is_step(beads, next) { result.has(next) }
+  }
+
   var found = List<Beads>()
-  for move in rules.legal_moves(beads) {
-    if rules.play(beads, move) is some(next) { found.push(canonical(next)) }
+  moves = rules.legal_moves(beads)
+  for done, move in moves {
+    invariant every next in found { is_canonical(next) and rules.is_step(beads, next) }
+    invariant every tried in moves[..done] {
+      every next: Beads {
+        if is_canonical(next) and rules.makes(beads, tried, next) { found.has(next) }
+      }
+    }
+
+    if rules.play(beads, move) is some(after) {
+      key = canonical(after)
+      proof rules.move_to_a_turn(beads, move, after, key)
+      proof only_canonical(after, key)
+      found.push(key)
+    }
   }
 
   found
 }
 
 // The waves forget how a necklace was turned, so this finds the moves again on the real one.
-fn moves_through(rules: Rules, start: Beads, stops: [Beads]) -> List<Move> {
-  var moves = List<Move>(), here = copy start
-  for stop in stops {
-    (move, next) = move_to(rules, here, stop) else panic("each stop is a move from the last")
+fn moves_along(rules: Rules, start: Beads, way: [Beads]) -> List<Move> {
+  proved require way.size >= 1, is_turn(start, way[0]), is_walk(rules, way)
+  claim result.size == way.size - 1
+  claim if result.size > 0 { rules.makes(start, result[0], way[1]) }
+
+  var moves = List<Move>(), here: Beads = copy start
+  for at in 1..way.size {
+    invariant moves.size == at - 1 and is_turn(here, way[at - 1])
+    invariant if at == 1 { here == start } else { rules.makes(start, moves[0], way[1]) }
+
+    proof rules.step_from_a_turn(way[at - 1], here, way[at])
+    found = move_to(rules, here, way[at])
+    prove found is not none  // So the `never` is never reached.
+    (move, next) = found else never
     moves.push(move)
     here = next
   }
@@ -64,8 +142,17 @@ fn moves_through(rules: Rules, start: Beads, stops: [Beads]) -> List<Move> {
 }
 
 fn move_to(rules: Rules, beads: Beads, stop: Beads) -> (Move, Beads)? {
-  for move in rules.legal_moves(beads) {
-    if rules.play(beads, move) is some(next) and canonical(next) == stop { return (move, next) }
+  claim if rules.is_step(beads, stop) { result is not none }
+  claim if result is some((move, next)) { rules.makes(beads, move, stop) and is_turn(next, stop) }
+
+  moves = rules.legal_moves(beads)
+  for done, move in moves {
+    invariant every tried in moves[..done] { not rules.makes(beads, tried, stop) }
+
+    if rules.play(beads, move) is some(next) and necklace.is_same_loop(next, stop) {
+      proof rules.move_to_a_turn(beads, move, next, stop)
+      return (move, next)
+    }
   }
 
   none
@@ -75,16 +162,44 @@ fn move_to(rules: Rules, beads: Beads, stop: Beads) -> (Move, Beads)? {
 pub fn shortest_route(rules: Rules, start: Beads, target: Beads) -> List<Move>? {
   // A move from a necklace that's too long couldn't be reversed, so the far wave would miss it.
   require start.size <= rules.max_beads, target.size <= rules.max_beads
+  claim if result is some(route) { is_fewest(rules, start, target, route.size) }
+  claim if result is some(route) and route.size > 0 {
+    any next: Beads {
+      rules.makes(start, route[0], next) and is_within(rules, next, target, route.size - 1)
+    }
+  }
+
+  claim if result is none {
+    every moves: Int { not is_within(rules, start, target, moves) }
+  }
 
   var near = Wave.new(start), far = Wave.new(target)
   loop {
+    invariant near.is_sound(rules, start) and far.is_sound(rules, target)
+    invariant not is_within(rules, start, target, near.radius + far.radius - 1)
+    invariant near.has_not_passed(target)
+
     if near.edge.first_where(beads => far.depths.has(beads)) is some(meeting) {
-      way = near.way_back(rules, meeting).reversed() + far.way_back(rules, meeting)[1..]
-      return moves_through(rules, start, way[1..])
+      outward = near.way_back(rules, meeting)
+      onward = far.way_back(rules, meeting)
+      way = outward.reversed() + onward[1..]
+      proof ways_join(rules, outward, onward, way)
+      proof walk_is_shortest(rules, start, way, target, near.radius + far.radius)
+      return moves_along(rules, start, way)
     }
 
+    proof no_meeting_no_route(rules, near, start, far, target)
     if near.edge.is_empty() or far.edge.is_empty() { return none }
-    if near.edge.size <= far.edge.size { near.spread(rules) } else { far.spread(rules) }
+
+    if near.edge.size <= far.edge.size {
+      spec before = near
+      near.spread(rules)
+      proof spreading_keeps_it_sound(rules, before, near, start)
+    } else {
+      spec before = far
+      far.spread(rules)
+      proof spreading_keeps_it_sound(rules, before, far, target)
+    }
   }
 }
 
