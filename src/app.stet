@@ -38,6 +38,7 @@ pub type App {
   spin_step: Size = 0,
   rng: Rng,
 }
+  claim if @hint is some(hint) { @game.is_right(hint) }
 
 pub fn App.new(level: Level, take rng: Rng) -> App {
   puzzle = levels.deal(level, edit rng)
@@ -49,6 +50,11 @@ pub fn App.with_puzzle(take puzzle: Puzzle, level: Level, take rng: Rng) -> App 
 }
 
 pub fn App.act(edit self, action: Action) {
+  // She gets the necklace that was previewed.
+  claim if action is :apply and not (old @game).is_won() {
+    @game.beads == ((old @game).preview(old @selected) else old @game.beads)
+  }
+
   match action {
     :help => @is_help_open = true
     :undo => @undo()

@@ -1,42 +1,97 @@
 // One attempt at a puzzle: the moves so far, and the necklace that they've made.
-import ./necklace { Beads }
+part proofs/game
+
+import ./necklace { Beads, is_turn }
 import ./puzzle { Puzzle }
 import ./rules { Move }
-import ./search
+import ./search { is_fewest, is_within }
 
 pub type Game {
   pub readonly puzzle: Puzzle,
   pub readonly moves: List<Move>,
   pub readonly beads: Beads,
+  earlier: List<Beads>,  // The necklace before each move.
+}
+  claim is_fair(@puzzle, @beads, @moves.size)
+  claim @earlier.size == @moves.size
+    and every spent, beads in @earlier { is_fair(@puzzle, beads, spent) }
+
+// After `spent` moves, the necklace is within the limit, it can still be solved, and there's no way
+// to finish under par.
+spec fn is_fair(puzzle: Puzzle, beads: Beads, spent: Int) -> Bool {
+  par = puzzle.solution.size
+  beads.size <= puzzle.rules.max_beads
+    and is_within(puzzle.rules, beads, puzzle.target, par + spent)
+    and not is_within(puzzle.rules, beads, puzzle.target, par - spent - 1)
 }
 
 // `moves_left` includes `move` itself.
 pub data Hint { move: Move, moves_left: Size }
 
-pub fn Game.new(take puzzle: Puzzle) -> Game { Game { beads: puzzle.start, moves: [], puzzle } }
+// The hint's count is the fewest moves from here, and its move is legal and leaves one fewer.
+pub spec fn Game.is_right(self, hint: Hint) -> Bool {
+  is_fewest(@puzzle.rules, @beads, @puzzle.target, hint.moves_left) and any next: Beads {
+    @puzzle.rules.makes(@beads, hint.move, next)
+      and is_fewest(@puzzle.rules, next, @puzzle.target, hint.moves_left - 1)
+  }
+}
 
-pub fn Game.is_won(self) -> Bool { necklace.is_same_loop(@beads, @puzzle.target) }
+pub fn Game.new(take puzzle: Puzzle) -> Game {
+  claim result.beads == result.puzzle.start and result.moves.is_empty()
+
+  Game { beads: puzzle.start, moves: [], earlier: [], puzzle }
+}
+
+pub fn Game.is_won(self) -> Bool {
+  claim result == is_turn(@beads, @puzzle.target)
+  claim if result { @moves.size >= @puzzle.par() }
+
+  necklace.is_same_loop(@beads, @puzzle.target)
+}
 
 // Returns the necklace that a move would make, or none if it can't be played.
 pub fn Game.preview(self, move: Move) -> Beads? { @puzzle.rules.play(@beads, move) }
 
 // Returns false if the move can't be played.
 pub fn Game.play(edit self, move: Move) -> Bool {
-  @beads = @preview(move) else return false
+  claim result == ((old self).preview(move) is not none)
+  claim if result {
+    @beads == (old self).preview(move) and @puzzle.rules.makes(old @beads, move, @beads)
+  }
+
+  claim if result {
+    @moves == old @moves + [move] and @earlier == old @earlier + [old @beads]
+  }
+
+  claim @puzzle == old @puzzle and (result or self == old self)
+
+  after = @preview(move) else return false
+  proof move_keeps_it_fair(@puzzle, @beads, after, @moves.size)
+  @earlier.push(replace(edit @beads, after))
   @moves.push(move)
   true
 }
 
 // Takes back the last move and returns it, or returns none if there hasn't been one.
 pub fn Game.undo(edit self) -> Move? {
-  last = try @moves.pop()
-  @beads = @puzzle.rules.replay(@puzzle.start, @moves) else panic("these moves were played before")
-  last
+  claim result == (old @moves).last()
+  claim if result is some(move) {
+    old @moves == @moves + [move] and old @earlier == @earlier + [@beads]
+  }
+
+  claim @puzzle == old @puzzle and (result is not none or self == old self)
+
+  @beads = try @earlier.pop()
+  @moves.pop()
 }
 
 // Returns the first move of a shortest route from here, or none if the game is won.
 pub fn Game.hint(self) -> Hint? {
-  route = search.shortest_route(@puzzle.rules, @beads, @puzzle.target)
-    else panic("every move can be reversed, so the puzzle can still be solved")
+  claim (result is none) == is_turn(@beads, @puzzle.target)
+  claim if result is some(hint) { @is_right(hint) }
+
+  found = search.shortest_route(@puzzle.rules, @beads, @puzzle.target)
+  prove found is not none  // So the `never` is never reached.
+  route = found else never
   Hint { move: try route.first(), moves_left: route.size }
 }

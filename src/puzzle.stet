@@ -9,11 +9,22 @@ pub type Puzzle {
   pub readonly target: Beads,
   pub readonly solution: List<Move>,
 }
+  claim @start.size <= @rules.max_beads and @target.size <= @rules.max_beads
+  // It can be solved in par, and in no fewer moves.
+  claim search.is_fewest(@rules, @start, @target, @solution.size)
 
 // Returns none if a necklace is over the length limit, or there's no solution.
 pub fn Puzzle.of(rules: Rules, start: Beads, target: Beads) -> Puzzle? {
+  claim if result is some(made) {
+    made.rules == rules and made.start == start and made.target == target
+  }
+
   if start.size > rules.max_beads or target.size > rules.max_beads { return none }
   Puzzle { rules, start, target, solution: try search.shortest_route(rules, start, target) }
 }
 
-pub fn Puzzle.par(self) -> Size { @solution.size }
+pub fn Puzzle.par(self) -> Size {
+  claim search.is_fewest(@rules, @start, @target, result)
+
+  @solution.size
+}

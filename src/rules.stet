@@ -85,13 +85,6 @@ pub fn Rules.play(self, beads: Beads, move: Move) -> Beads? {
 // began, unless a swap across the clasp has left the necklace too short to have that place.
 pub fn Move.landing(self, after: Beads) -> Size { min(@at, after.size - 1) }
 
-// Returns the necklace after all the moves, or none if one of them can't be played.
-pub fn Rules.replay(self, start: Beads, moves: [Move]) -> Beads? {
-  var beads: Beads = copy start
-  for move in moves { beads = try @play(beads, move) }
-  beads
-}
-
 // Returns every move that can be played, clockwise from the clasp.
 pub fn Rules.legal_moves(self, beads: Beads) -> List<Move> {
   claim every move: Move, after: Beads {
