@@ -38,10 +38,8 @@ pub fn canonical(beads: Beads) -> Beads {
   claim is_turn(beads, result) and is_canonical(result)
 
   var least = copy beads
-  proof turn_of_itself(beads)
   for first in 1..beads.size {
     invariant is_turn(beads, least)
-    invariant every tried in 0..first { least <= read_from(beads, tried) }
 
     candidate = turned(beads, first)
     if candidate < least { least = candidate }

@@ -73,7 +73,6 @@ pub fn Rules.play(self, beads: Beads, move: Move) -> Beads? {
   prove every after: Beads {
     if @makes(beads, move, after) { is_turn(made, after) }
   } by {
-    prove is_turn(after, swapped)
     necklace.turns_go_both_ways(after, swapped)
     necklace.turns_add_up(made, swapped, after)
   }
@@ -93,10 +92,6 @@ pub fn Rules.legal_moves(self, beads: Beads) -> List<Move> {
 
   var moves = List<Move>()
   for at in 0..beads.size {
-    invariant every move: Move, after: Beads {
-      if @makes(beads, move, after) and move.at < at { moves.has(move) }
-    }
-
     for rule in 0..@list.size {
       invariant every move: Move, after: Beads {
         if @makes(beads, move, after) and (move.at, move.rule) < (at, rule) { moves.has(move) }

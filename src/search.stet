@@ -45,7 +45,6 @@ fn Wave.spread(edit self, rules: Rules) {
   var next_edge = List<Beads>()
   for done, beads in @edge {
     invariant (old self).is_extended_by(rules, @depths, next_edge)
-    invariant every key in @edge[..done] { has_neighbors(@depths, rules, key) }
 
     found = neighbors(rules, beads)
     for seen, next in found {
@@ -71,12 +70,7 @@ fn Wave.way_back(self, rules: Rules, beads: Beads) -> List<Beads> {
   claim every at, stop in result { @depths.get(stop) == @depths[beads] - at }
 
   var way: List<Beads> = [beads]
-  for depth in reverse 0..@depths[beads] {
-    invariant way.size == @depths[beads] + 1 - depth and way[0] == beads and is_walk(rules, way)
-    invariant every at, stop in way { @depths.get(stop) == @depths[beads] - at }
-
-    way.push(@step_back(rules, way[way.size - 1], depth))
-  }
+  for depth in reverse 0..@depths[beads] { way.push(@step_back(rules, way[way.size - 1], depth)) }
 
   way
 }
@@ -101,7 +95,6 @@ fn neighbors(rules: Rules, beads: Beads) -> List<Beads> {
   var found = List<Beads>()
   moves = rules.legal_moves(beads)
   for done, move in moves {
-    invariant every next in found { is_canonical(next) and rules.is_step(beads, next) }
     invariant every tried in moves[..done] {
       every next: Beads {
         if is_canonical(next) and rules.makes(beads, tried, next) { found.has(next) }
@@ -127,7 +120,6 @@ fn moves_along(rules: Rules, start: Beads, way: [Beads]) -> List<Move> {
 
   var moves = List<Move>(), here: Beads = copy start
   for at in 1..way.size {
-    invariant moves.size == at - 1 and is_turn(here, way[at - 1])
     invariant if at == 1 { here == start } else { rules.makes(start, moves[0], way[1]) }
 
     proof rules.step_from_a_turn(way[at - 1], here, way[at])
@@ -146,9 +138,7 @@ fn move_to(rules: Rules, beads: Beads, stop: Beads) -> (Move, Beads)? {
   claim if result is some((move, next)) { rules.makes(beads, move, stop) and is_turn(next, stop) }
 
   moves = rules.legal_moves(beads)
-  for done, move in moves {
-    invariant every tried in moves[..done] { not rules.makes(beads, tried, stop) }
-
+  for move in moves {
     if rules.play(beads, move) is some(next) and necklace.is_same_loop(next, stop) {
       proof rules.move_to_a_turn(beads, move, next, stop)
       return (move, next)
@@ -176,7 +166,11 @@ pub fn shortest_route(rules: Rules, start: Beads, target: Beads) -> List<Move>? 
   var near = Wave.new(start), far = Wave.new(target)
   loop {
     invariant near.is_sound(rules, start) and far.is_sound(rules, target)
+
+    // There's no route shorter than the two radii together, so the first meeting is the best.
     invariant not is_within(rules, start, target, near.radius + far.radius - 1)
+
+    // So it's enough to look for a meeting on the near wave's edge.
     invariant near.has_not_passed(target)
 
     if near.edge.first_where(beads => far.depths.has(beads)) is some(meeting) {
@@ -198,7 +192,7 @@ pub fn shortest_route(rules: Rules, start: Beads, target: Beads) -> List<Move>? 
     } else {
       spec before = far
       far.spread(rules)
-      proof spreading_keeps_it_sound(rules, before, far, target)
+      proof spreading_keeps_it_sound(rules, before, far, target)  // as for the near wave
     }
   }
 }

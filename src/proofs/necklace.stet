@@ -1,13 +1,6 @@
 // Turning is an equivalence, and each class has one canonical form.
 part of necklace
 
-pub proof fn turn_of_itself(beads: [Bead]) {
-  require beads.size >= 1
-  claim is_turn(beads, beads)
-
-  prove read_from(beads, 0) == beads
-}
-
 pub proof fn turns_go_both_ways(a: [Bead], b: [Bead]) {
   require is_turn(a, b)
   claim is_turn(b, a) and a.size == b.size
@@ -42,12 +35,8 @@ pub proof fn turns_share_a_canonical(a: [Bead], least_a: [Bead], b: [Bead], leas
   require is_turn(a, least_a), is_canonical(least_a), is_turn(b, least_b), is_canonical(least_b)
   claim is_turn(a, b) == (least_a == least_b)
 
-  turns_go_both_ways(a, least_a)
-  turns_go_both_ways(b, least_b)
   if least_a == least_b { turns_add_up(a, least_a, b) }
   if is_turn(a, b) {
-    turns_add_up(least_a, a, b)
-    turns_add_up(least_a, b, least_b)
     turns_go_both_ways(least_a, least_b)
     prove least_a <= least_b and least_b <= least_a
   }

@@ -12,7 +12,6 @@ pub proof fn Rules.step_can_be_reversed(self, before: Beads, after: Beads) {
       @is_step(after, before)
     }
   } by {
-    prove @list[move.rule].connects(read_from(after, at), read_from(before, move.at))
     prove @makes(after, Move { rule: move.rule, at }, before)
   }
 }

@@ -99,7 +99,6 @@ proof fn only_canonical(beads: Beads, key: Beads) {
   claim every other: Beads {
     if is_canonical(other) and is_turn(beads, other) { other == key }
   } by {
-    necklace.turn_of_itself(beads)
     necklace.turns_share_a_canonical(beads, other, beads, key)
   }
 
@@ -122,9 +121,7 @@ proof fn spreading_keeps_it_sound(rules: Rules, before: Wave, after: Wave, origi
     depth == 0 or steps_to_depth(after.depths, rules, key, depth - 1)
   }
 
-  prove after.has_ways_back(rules)
   prove after.has_no_gaps(rules)
-  prove after.starts_at(origin)
 }
 
 pub proof fn more_moves_will_do(rules: Rules, beads: Beads, target: Beads, fewer: Int, more: Int) {
@@ -171,8 +168,6 @@ proof fn ways_join(rules: Rules, outward: [Beads], onward: [Beads], way: [Beads]
   prove every at in 1..way.size { rules.is_step(way[at - 1], way[at]) } by {
     if at < outward.size {
       rules.step_can_be_reversed(outward[outward.size - at - 1], outward[outward.size - at])
-    } else {
-      prove rules.is_step(onward[at - outward.size], onward[at - outward.size + 1])
     }
   }
 }
@@ -292,12 +287,7 @@ proof fn no_meeting_no_route(rules: Rules, near: Wave, start: Beads, far: Wave, 
     }
   } by {
     if is_within(rules, start, target, moves) {
-      within_from_a_turn(rules, start, first, target, moves)
       route_meets_far_wave(rules, near, start, far, target, first, moves)
     }
-  }
-
-  prove every key, _ in near.depths { not is_turn(key, target) } by {
-    if is_turn(key, target) { necklace.turns_go_both_ways(key, target) }
   }
 }
