@@ -14,3 +14,15 @@
    past the length limit.
 6. The necklace that I get is the one that the preview showed.
 7. Undo is free: it gives me back the necklace that I had, and the move that I spent.
+
+## Other rules that a player would notice
+- The two sides of a rule begin with different beads, so she never has to choose a direction.
+- A dealt necklace has at least four beads and two colors. There are at least three opening moves,
+  and some shortest solution uses two or more rules, and leaves out at most one.
+- Making a swap and then swapping back costs two moves. Only undo and restart give moves back.
+- A hint costs no move, but the result says how many she took. Asking again before the necklace
+  changes doesn't count, and restarting doesn't clear the count.
+- A hint says so when par is out of reach without undoing.
+- After a win she can undo or restart, but can't swap. Any win opens the next level, even one that's
+  over par, and level 10 repeats with new puzzles.
+- n, + and - drop the current puzzle without asking. Nothing is saved between runs.
