@@ -13,7 +13,7 @@ import ./view
 
 // Turn one necklace into another in as few swaps as you can.
 data Options {
-  level: Level = 1,  // start at level N, from 1 to 10
+  level: Level = 1,  // start at level N
   seed: u64?,        // deal the same puzzles each time
 }
 

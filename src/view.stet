@@ -67,7 +67,7 @@ fn score_line(app: App) {
 fn necklaces(app: App, width: Size) {
   max_beads = app.game.puzzle.rules.max_beads
   border = if app.game.is_won() { good } else { Style {} }
-  title = "Yours: {app.game.beads.size} of {max_beads} beads"
+  title = "Yours: {app.game.beads.size}/{max_beads} beads"
   ui.panel(title, width: :fixed(width), border_style: border, () => {
     ui.canvas(
       (edit frame) => ring.draw(edit frame, app.game.beads, max_beads, marks(app), app.spin())

@@ -24,7 +24,7 @@ fn screen_after(keys: Str, take app: App = sample()) -> Text {
 }
 
 test "the screen shows the score, the limit and the rules" {
-  expect screen_after("").contains(each("Level 1", "Moves 0", "Par 2", "Yours: 4 of 5 beads"))
+  expect screen_after("").contains(each("Level 1", "Moves 0", "Par 2", "Yours: 4/5 beads"))
   expect screen_after("").contains("▸1 ▐R▌▐B▌    ↔ ▐G▌")
 }
 
@@ -78,6 +78,12 @@ test "a window that's too small says so, and the game is still there when it gro
   expect render(edit session, edit app).contains("at least 74 by 20")
   session.resize((74, 20))
   expect render(edit session, edit app).contains("Par 2")
+}
+
+test "the longest title fits in the smallest window" {
+  puzzle = puzzle_of("RB=G", 10, "RBYYYYYYYY", "GYYYYYYYY")
+  var app = App.with_puzzle(puzzle, 10, random.new(0)), session = ui.Session.new((74, 20))
+  expect render(edit session, edit app).contains("Yours: 10/10 beads")
 }
 
 test "nothing is cut off in the smallest window, whatever is typed" (seed: u64, choices: List<u8>) {
