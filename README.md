@@ -32,7 +32,7 @@ from par 2, with two rules and up to six beads, to par 10, with five rules and u
 ## What's proved
 These hold for any rules, necklaces and length limit.
 - A move swaps one side of a rule for the other, in either direction and even across the clasp, and
-  keeps within the length limit. No such move is refused.
+  keeps within the length limit. Until you've won, no such move is refused.
 - You've won exactly when your necklace is a turned copy of the target.
 - Every puzzle can be solved in par, and not in fewer moves, under the limit that you have. It stays
   solvable whatever you play.

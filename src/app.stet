@@ -55,6 +55,17 @@ pub fn App.act(edit self, action: Action) {
     @game.beads == ((old @game).preview(old @selected) else old @game.beads)
   }
 
+  claim if action is :apply
+      and not (old @game).is_won()
+      and (old @game).preview(old @selected) is not none {
+    @game.moves == old @game.moves + [old @selected]
+  }
+
+  claim if action is :undo { @game == (old @game).undone() }
+  claim if action is :hint and not (old @game).is_won() {
+    @game == old @game and @hint is some(hint) and @selected == hint.move
+  }
+
   match action {
     :help => @is_help_open = true
     :undo => @undo()

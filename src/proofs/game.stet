@@ -8,6 +8,13 @@ proof fn move_keeps_it_fair(puzzle: Puzzle, before: Beads, after: Beads, spent: 
   puzzle.rules.step_can_be_reversed(before, after)
 }
 
+// What `undo` leaves, in a form that a claim can call.
+pub fn Game.undone(self) -> Game {
+  var game = copy self
+  _ = game.undo()
+  game
+}
+
 // Undo is free: it leaves no trace of the move that it takes back.
 pub fn undo_restores_the_game(game: Game, move: Move) -> Bool {
   claim result
