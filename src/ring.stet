@@ -44,16 +44,24 @@ fn radius_for(frame: Frame, shape: [Text]) -> F64 {
   F64(min((frame.columns - width(shape)) / 2, (frame.rows - shape.size) / 2 * 2))
 }
 
-// Returns the point that's `inset` inside the thread, at an angle clockwise from the top.
-fn Layout.point(self, angle: F64, inset: F64 = 0.0) -> (F64, F64) {
+// Returns the point on the thread that's at an angle clockwise from the top.
+fn Layout.point(self, angle: F64) -> (F64, F64) {
   // Without the margin, a point between two cells could round differently from its mirror image.
-  radius = @radius - inset - 0.001
+  radius = @radius - 0.001
   (F64(@center.0) + radius * angle.sin(), F64(@center.1) - radius * angle.cos() / 2.0)
 }
 
-fn Layout.cell(self, angle: F64, inset: F64 = 0.0) -> (Int, Int) {
-  (x, y) = @point(angle, inset)
+fn Layout.cell(self, angle: F64) -> (Int, Int) {
+  (x, y) = @point(angle)
   (nearest(x), nearest(y))
+}
+
+// Returns the cell for a bead's dot or arrow. It's measured from the bead's own cell, since if both
+// were rounded from the center, a dot could end up halfway between two beads.
+fn Layout.mark_cell(self, angle: F64) -> (Int, Int) {
+  (column, row) = @cell(angle)
+  inset = F64(width(@shape) / 2 + 2) - 0.001  // with the same margin as in `point`
+  (column - nearest(inset * angle.sin()), row + nearest(inset * angle.cos() / 2.0))
 }
 
 fn nearest(x: F64) -> Int {
@@ -80,7 +88,7 @@ pub fn draw(
       marks.cursor is some(cursor) and (at - cursor).floor_mod(beads.size) < marks.bracketed
     draw_bead(edit frame, layout, angle, bead, is_bracketed)
 
-    (mark_column, mark_row) = layout.cell(angle, inset: F64(width(layout.shape) / 2 + 2))
+    (mark_column, mark_row) = layout.mark_cell(angle)
     if marks.cursor == at {
       arrow = arrows[nearest(angle / tau * F64(arrows.size)).floor_mod(arrows.size)]
       frame.put(mark_column, mark_row, arrow, Style { bold: true })
