@@ -25,6 +25,21 @@ pub fn World.successors(self, word: Str) -> Set<Text> {
   found
 }
 
+// Returns the side of a rule that `word` begins with, and then its other side.
+pub fn World.matching_sides(self, rule: Size, word: Str) -> (Text, Text)? {
+  sides = @rules.words().list()[rule].split('=').list()
+  if word.starts_with(sides[0]) { return (sides[0], sides[1]) }
+  if word.starts_with(sides[1]) { return (sides[1], sides[0]) }
+  none
+}
+
+// Uses a rule at the start of `word`, or returns none if it doesn't match or there's no room.
+pub fn World.swapped(self, rule: Size, word: Str) -> Text? {
+  (from, to) = try @matching_sides(rule, word)
+  made = "{to}{word[from.size..]}"
+  if made.size <= @max_beads { made } else { none }
+}
+
 // Returns the fewest moves to every way of writing each necklace that can be reached. It searches
 // from one end.
 pub fn World.distances(self, start: Str) -> Map<Text, Int> {

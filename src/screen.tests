@@ -1,6 +1,6 @@
 // Reads the screen as a player would. It works on text, and calls none of the program's code.
 import math { tau }
-import ./model { World }
+import ./model { World, turns }
 
 // Places count clockwise from the clasp. A dot or the arrow belongs to the bead that's nearest.
 pub data Ring { beads: Text, arrow: Size?, bracketed: List<Size>, dots: List<Size> }
@@ -50,6 +50,19 @@ pub fn Screen.world(self) -> World {
 pub fn Screen.chosen(self) -> Size {
   expect @rules.count(rule => rule.is_chosen) == 1
   @rules.find_where(rule => rule.is_chosen) else panic("no rule is chosen")
+}
+
+pub fn Screen.is_won(self) -> Bool { turns(@target.beads).has(@yours.beads) }
+
+// Returns her necklace, read clockwise from the arrow.
+pub fn Screen.ahead(self) -> Text {
+  turns(@yours.beads)[@yours.arrow else panic("there's no arrow")]
+}
+
+// Returns the necklace in the preview's After row, if there is one.
+pub fn Screen.after_row(self) -> Text? {
+  row = try @panel[1].strip_prefix("After [")
+  row.cut(' ').0.replace("]", "")
 }
 
 fn range_of(size: Size) -> List<Size> { List.filled_by(size, at => at) }
