@@ -2,11 +2,12 @@
 import random { Rng }
 import extra/term_ui as ui
 import ./app { App }
-import ./fixtures { world_of }
+import ./fixtures { beads, rules_of, world_of }
 import ./levels { Level }
 import ./model { turns }
 import ./necklace { letters }
 import ./screen { Screen }
+import ./search
 import ./view
 
 type Player { app: App, session: ui.Session }
@@ -150,4 +151,123 @@ test "Enter gives the After row, u and r go back, and no other key changes the n
     expect_the_key(key, before, after, edit past)
     before = after
   }
+}
+
+// Returns the fewest moves from a necklace to the target that's shown, by the rules that are shown.
+// It uses the proved search, since the model can take minutes on the last levels.
+fn moves_left(seen: Screen, word: Str) -> Size {
+  rules = rules_of(seen.world().rules, seen.max_beads)
+  route = search.shortest_route(rules, beads(word), beads(seen.target.beads))
+  route?.size else panic("what's shown can't be solved")
+}
+
+// What the player remembers of a puzzle.
+type Notes { rules_used: List<Size> = [], hints: Size = 0, has_hint: Bool = false }
+
+fn Notes.add(edit self, key: Str, before: Screen, after: Screen) {
+  if after.moves > before.moves { @rules_used.push(before.chosen() + 1) }
+  @rules_used.truncate(after.moves)
+  if after.moves != before.moves { @has_hint = false }
+  if key == "h" and not before.is_won() and not @has_hint {
+    @hints += 1
+    @has_hint = true
+  }
+}
+
+// The hint is for the rule and the bead that are selected, so its move is the one in the preview.
+fn Notes.expect_the_hint(self, seen: Screen) {
+  left = moves_left(seen, seen.yours.beads)
+  expect @has_hint and seen.after_row().map(word => moves_left(seen, word)) == left - 1
+
+  count = if left == 1 { "1 move" } else { "{left} moves" }
+  outlook = if seen.moves + left <= seen.par {
+    "You can still make par."
+  } else {
+    "To make par, undo instead."
+  }
+
+  expect seen.advice == "Hint: use rule {seen.chosen() + 1} here, with {count} to go. {outlook}"
+}
+
+fn Notes.expect_the_result(self, seen: Screen) {
+  help = match @hints {
+    0 => ""
+    1 => ", with 1 hint"
+    else => ", with {@hints} hints"
+  }
+
+  over = seen.moves - seen.par
+  verdict = if over > 0 { "That's {over} over par." } else { "That's par: there's no shorter way!" }
+  expect over >= 0 and seen.panel[0] == "Solved in {seen.moves} moves{help}. {verdict}"
+
+  // The smallest window has room for 70 characters of the list.
+  list = "Your rules: {@rules_used.map(rule => "{rule}").join(" ")}"
+  expect seen.panel[1] == list or (list.size > 70 and seen.panel[1].starts_with(list[..68]))
+}
+
+fn Player.press_and_check(edit self, key: Str, edit notes: Notes) -> Screen {
+  before = @press("")
+  seen = @press(key)
+  notes.add(key, before, seen)
+  if seen.is_won() {
+    notes.expect_the_result(seen)
+  } else if key == "h" or seen.advice.starts_with("Hint") {
+    notes.expect_the_hint(seen)
+  }
+
+  seen
+}
+
+test "after any detour, hints lead to a win, which opens the next level" (seed: u64) {
+  set_time_limit(120s)
+  var rng = random.new(seed), notes = Notes {}
+  level = rng.between(1, levels.last_level)
+  var player = Player.new(level, edit rng)
+  var seen = player.press("")
+  expect seen.par == moves_left(seen, seen.yours.beads)
+
+  for _ in 0..rng.below(40) {
+    seen = player.press_and_check(random_key(edit rng), edit notes)
+  }
+
+  for _ in 0..moves_left(seen, seen.yours.beads) {
+    _ = player.press_and_check("h", edit notes)
+    seen = player.press_and_check("\r", edit notes)
+  }
+
+  expect seen.is_won()
+  next = player.press("n")
+  expect next.level == min(level + 1, 10) and next.moves == 0 and not next.is_won()
+  expect seen.advice
+    == if level < 10 {
+      "Press n for level {next.level}."
+    } else {
+      "That was the last level. Press n for another like it."
+    }
+}
+
+// Returns the keys for a move that the model says is on a shortest route.
+fn best_keys(seen: Screen, distances: Map<Text, Int>) -> Text {
+  words = turns(seen.yours.beads)
+  arrow = seen.yours.arrow else panic("there's no arrow")
+  for at, word in words {
+    for rule in 0..seen.rules.size {
+      made = seen.world().swapped(rule, word) else continue
+      if distances[made] >= distances[word] { continue }
+      return "{"d".repeat((at - arrow).floor_mod(words.size))}{rule + 1}\r"
+    }
+  }
+
+  panic("no move leads toward the target")
+}
+
+// It deals the levels that the model can search quickly.
+test "a player who has only the screen can make par without hints" (seed: u64) {
+  set_time_limit(120s)
+  var rng = random.new(seed)
+  var player = Player.new(rng.between(1, 5), edit rng)
+  var seen = player.press("")
+  distances = seen.world().distances(seen.target.beads)
+  for _ in 0..seen.par { seen = player.press(best_keys(seen, distances)) }
+  expect seen.panel[0] == "Solved in {seen.par} moves. That's par: there's no shorter way!"
 }
