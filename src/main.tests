@@ -32,6 +32,17 @@ test "the options choose the level and the puzzle" {
   expect screen.frame(0).text() == expected.text()
 }
 
+test "keys that are typed before the first frame aren't lost" {
+  run_as_written()
+  Stdin.after(0s, "++")
+  Stdin.after(1s, "q")
+  expect main() == 0
+
+  var screen = tui.Pane.new(80, 24, 0)
+  _ = screen.push(Stdout.out.cut_bytes("\x1b[?1049l").0)
+  expect screen.frame(0).text().contains("Level 3")
+}
+
 test "a level that doesn't exist is refused" {
   run_as_written()
   Env.arguments = ["--level", each("0", "11", "hard")]

@@ -19,6 +19,22 @@ const muted = Style { dim: true }
 const good = Style { color: :green, bold: true }
 
 pub fn show(edit app: App) {
+  if ui.is_pressed(:char('q')) { ui.quit() }
+  if app.is_spinning() and ui.every("spin", spin_period) { app.advance_spin() }
+
+  ui.with_size((columns, rows) => {
+    // The game takes no keys while it's hidden, or Enter would make a swap that she hadn't seen.
+    if columns < min_columns or rows < min_rows {
+      return ui.text("Make the window at least {min_columns} by {min_rows}, or press q to quit.")
+    }
+
+    handle_keys(edit app)
+    board(app, columns)
+    if app.is_help_open { help_dialog() }
+  })
+}
+
+fn handle_keys(edit app: App) {
   ui.intercept_keys(event => {
     :key(key, :plain) = event else return false
     if app.is_help_open {
@@ -29,16 +45,6 @@ pub fn show(edit app: App) {
 
     true
   })
-
-  if ui.is_pressed(:char('q')) { ui.quit() }
-  if app.is_spinning() and ui.every("spin", spin_period) { app.advance_spin() }
-
-  ui.with_size((columns, rows) => {
-    if columns >= min_columns and rows >= min_rows { return board(app, columns) }
-    ui.text("Make the window at least {min_columns} by {min_rows}, or press q to quit.")
-  })
-
-  if app.is_help_open { help_dialog() }
 }
 
 fn board(app: App, columns: Size) {

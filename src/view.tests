@@ -80,6 +80,29 @@ test "a window that's too small says so, and the game is still there when it gro
   expect render(edit session, edit app).contains("Par 2")
 }
 
+test "while the window is too small to show a preview, only q does anything" {
+  var app = sample(), session = ui.Session.new((80, 24))
+  session.send_keys("{left}\r2")
+  before = render(edit session, edit app)
+
+  session.resize(each((73, 24), (80, 19)))
+  session.send_keys(each("\r", "u", "r", "h", "n", "+", "d", "?"))
+  expect render(edit session, edit app).contains("at least 74 by 20")
+  session.resize((80, 24))
+  expect render(edit session, edit app) == before
+}
+
+test "q quits from a window that's too small, even if the help was open" {
+  var app = sample(), session = ui.Session.new((80, 24))
+  session.send_keys(each("", "?"))
+  _ = render(edit session, edit app)
+  session.resize((60, 15))
+  expect render(edit session, edit app).contains("press q to quit")
+  session.send_keys("q")
+  _ = render(edit session, edit app)
+  expect session.has_quit()
+}
+
 test "the longest title fits in the smallest window" {
   puzzle = puzzle_of("RB=G", 10, "RBYYYYYYYY", "GYYYYYYYY")
   var app = App.with_puzzle(puzzle, 10, random.new(0)), session = ui.Session.new((74, 20))
