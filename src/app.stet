@@ -62,6 +62,12 @@ pub fn App.act(edit self, action: Action) {
   }
 
   claim if action is :undo { @game == (old @game).undone() }
+  claim if action is :restart {
+    @game.puzzle == old @game.puzzle
+      and @game.beads == @game.puzzle.start
+      and @game.moves.is_empty()
+  }
+
   claim if action is :hint and not (old @game).is_won() {
     @game == old @game and @hint is some(hint) and @selected == hint.move
   }

@@ -15,6 +15,13 @@ pub type Game {
   claim is_fair(@puzzle, @beads, @moves.size)
   claim @earlier.size == @moves.size
     and every spent, beads in @earlier { is_fair(@puzzle, beads, spent) }
+  // Her necklace is what her moves have made of the puzzle's start.
+  claim @beads_after(0) == @puzzle.start
+  claim every spent, move in @moves {
+    @puzzle.rules.makes(@beads_after(spent), move, @beads_after(spent + 1))
+  }
+
+spec fn Game.beads_after(self, spent: Int) -> Beads { @earlier.get(spent) else @beads }
 
 // After `spent` moves, the necklace is within the limit, it can still be solved, and there's no way
 // to finish under par.
@@ -37,7 +44,7 @@ pub spec fn Game.is_right(self, hint: Hint) -> Bool {
 }
 
 pub fn Game.new(take puzzle: Puzzle) -> Game {
-  claim result.beads == result.puzzle.start and result.moves.is_empty()
+  claim result.puzzle == puzzle and result.beads == puzzle.start and result.moves.is_empty()
 
   Game { beads: puzzle.start, moves: [], earlier: [], puzzle }
 }
@@ -50,7 +57,12 @@ pub fn Game.is_won(self) -> Bool {
 }
 
 // Returns the necklace that a move would make, or none if it can't be played.
-pub fn Game.preview(self, move: Move) -> Beads? { @puzzle.rules.play(@beads, move) }
+pub fn Game.preview(self, move: Move) -> Beads? {
+  claim (result is not none) == any after: Beads { @puzzle.rules.makes(@beads, move, after) }
+  claim if result is some(after) { @puzzle.rules.makes(@beads, move, after) }
+
+  @puzzle.rules.play(@beads, move)
+}
 
 // Returns false if the move can't be played.
 pub fn Game.play(edit self, move: Move) -> Bool {
