@@ -39,6 +39,11 @@ pub type App {
   rng: Rng,
 }
   claim if @hint is some(hint) { @game.is_right(hint) }
+  claim @selected.at < @game.beads.size
+  claim @selected.rule < @game.puzzle.rules.list.size or @game.puzzle.rules.list.is_empty()
+
+// The actions that may drop the puzzle for a new one.
+spec fn deals(action: Action) -> Bool { action is :next_puzzle | :harder | :easier }
 
 pub fn App.new(level: Level, take rng: Rng) -> App {
   puzzle = levels.deal(level, edit rng)
@@ -72,6 +77,15 @@ pub fn App.act(edit self, action: Action) {
     @game == old @game and @hint is some(hint) and @selected == hint.move
   }
 
+  // Nothing else touches the game, and nor does a swap that can't be played or comes after a win.
+  claim if action is not :apply | :undo | :restart and not deals(action) { @game == old @game }
+  claim if action is :apply
+      and ((old @game).is_won() or (old @game).preview(old @selected) is none) {
+    identical(self, old self)
+  }
+
+  claim if action is :help { @is_help_open and @selected == old @selected }
+
   match action {
     :help => @is_help_open = true
     :undo => @undo()
@@ -97,11 +111,19 @@ pub fn App.act(edit self, action: Action) {
   }
 }
 
-pub fn App.close_help(edit self) { @is_help_open = false }
+pub fn App.close_help(edit self) {
+  claim identical(self, App { ..old self, is_help_open: false })
+
+  @is_help_open = false
+}
 
 pub fn App.is_spinning(self) -> Bool { @game.is_won() and @spin_step < spin_steps }
 
-pub fn App.advance_spin(edit self) { @spin_step += 1 }
+pub fn App.advance_spin(edit self) {
+  claim identical(self, App { ..old self, spin_step: @spin_step })
+
+  @spin_step += 1
+}
 
 // Returns how many beads clockwise to draw her necklace from its usual position. After a win, it
 // spins the short way round until it lines up with the target.
@@ -118,6 +140,10 @@ pub fn App.spin(self) -> F64 {
 
 // Returns each place where the chosen rule can be played, clockwise from the clasp.
 pub fn App.places_that_fit(self) -> List<Size> {
+  claim every at: Size {
+    result.has(at) == @game.puzzle.rules.allows(@game.beads, Move { rule: @selected.rule, at })
+  }
+
   legal = @game.puzzle.rules.legal_moves(@game.beads)
   legal.filter(move => move.rule == @selected.rule).map(move => move.at)
 }

@@ -58,7 +58,7 @@ pub fn Game.is_won(self) -> Bool {
 
 // Returns the necklace that a move would make, or none if it can't be played.
 pub fn Game.preview(self, move: Move) -> Beads? {
-  claim (result is not none) == any after: Beads { @puzzle.rules.makes(@beads, move, after) }
+  claim (result is not none) == @puzzle.rules.allows(@beads, move)
   claim if result is some(after) { @puzzle.rules.makes(@beads, move, after) }
 
   @puzzle.rules.play(@beads, move)

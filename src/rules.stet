@@ -35,6 +35,10 @@ pub spec fn Rules.makes(self, before: Beads, move: Move, after: Beads) -> Bool {
     }
 }
 
+pub spec fn Rules.allows(self, before: Beads, move: Move) -> Bool {
+  any after: Beads { @makes(before, move, after) }
+}
+
 pub spec fn Rules.is_step(self, before: Beads, after: Beads) -> Bool {
   any move: Move { @makes(before, move, after) }
 }
@@ -89,6 +93,8 @@ pub fn Rules.legal_moves(self, beads: Beads) -> List<Move> {
   claim every move: Move, after: Beads {
     if @makes(beads, move, after) { result.has(move) }
   }
+
+  claim every move in result { @allows(beads, move) }
 
   var moves = List<Move>()
   for at in 0..beads.size {
