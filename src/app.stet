@@ -45,7 +45,14 @@ pub type App {
 // The actions that may drop the puzzle for a new one.
 spec fn deals(action: Action) -> Bool { action is :next_puzzle | :harder | :easier }
 
+// Nothing has been played or asked for.
+spec fn App.is_fresh(self) -> Bool {
+  @game.moves.is_empty() and @hint is none and @hints_used == 0
+}
+
 pub fn App.new(level: Level, take rng: Rng) -> App {
+  claim result.level == level and result.is_fresh()
+
   puzzle = levels.deal(level, edit rng)
   App.with_puzzle(puzzle, level, rng)
 }
@@ -85,6 +92,27 @@ pub fn App.act(edit self, action: Action) {
   }
 
   claim if action is :help { @is_help_open and @selected == old @selected }
+
+  // A hint counts when there's none for this necklace yet, and only a new puzzle clears the count.
+  claim if not deals(action) {
+    is_new_hint = action is :hint and not (old @game).is_won() and old @hint is none
+    @hints_used == old @hints_used + if is_new_hint { 1 } else { 0 }
+  }
+
+  claim if not deals(action) and action is not :hint {
+    @hint == if @game.moves == old @game.moves { old @hint } else { none }
+  }
+
+  // Any win opens the next level, whatever it took.
+  claim @level == match action {
+    :next_puzzle if (old @game).is_won() => min(old @level + 1, 10)
+    :harder => min(old @level + 1, 10)
+    :easier => max(old @level - 1, 1)
+    else => old @level
+  }
+
+  claim if action is :next_puzzle or @level != old @level { @is_fresh() }
+  claim if action is :harder | :easier and @level == old @level { identical(self, old self) }
 
   match action {
     :help => @is_help_open = true

@@ -39,6 +39,13 @@ test "a hint selects its move, counts once, and goes when the necklace changes" 
   expect after([:hint, :apply]).hint is none and after([:hint, :apply, :hint, :undo]).hint is none
 }
 
+test "undo and restart don't clear the count of hints" {
+  back = each(Action.undo, :restart)
+  expect after([:hint, :apply, back]).hints_used == 1
+  expect after([:hint, :apply, back, :hint]).hints_used == 2
+  expect after([:hint, back, :hint]).hints_used == 1  // The necklace hasn't changed.
+}
+
 test "a win can be undone or restarted, but not played on" {
   expect after(win).game.is_won() and after(win + [:apply, :hint, :clockwise]).game.moves.size == 2
   expect after(win + [:undo]).game.moves.size == 1
@@ -50,6 +57,13 @@ test "the next puzzle is a level up only after a win" {
   expect after([:next_puzzle]).level == 1 and after([:next_puzzle]).game != after([]).game
   expect after([:next_puzzle, :next_puzzle]).game != after([:next_puzzle]).game
   expect after(win + [:next_puzzle], level: 10).level == 10
+}
+
+test "a win that's over par opens the next level too" {
+  won: List<Action> = [:clockwise, :apply, :apply] + win
+  expect after(won).game.is_won() and after(won).game.moves.size == 4
+  expect after(won + [:next_puzzle]).level == 2
+  expect after(won + [each(Action.undo, :restart), :next_puzzle]).level == 1
 }
 
 test "the level can be changed by hand, as far as the first and the last" {
