@@ -12,6 +12,7 @@ pub type Puzzle {
   claim @start.size <= @rules.max_beads and @target.size <= @rules.max_beads
   // It can be solved in par, and in no fewer moves.
   claim search.is_fewest(@rules, @start, @target, @solution.size)
+  claim search.solves(@rules, @start, @solution, @target)
 
 // Returns none if a necklace is over the length limit, or there's no solution.
 pub fn Puzzle.of(rules: Rules, start: Beads, target: Beads) -> Puzzle? {

@@ -19,6 +19,20 @@ pub spec fn is_fewest(rules: Rules, beads: Beads, target: Beads, moves: Int) -> 
   is_within(rules, beads, target, moves) and not is_within(rules, beads, target, moves - 1)
 }
 
+// Each of these moves is legal in its turn, and together they make `start` into `end`.
+pub spec fn leads_to(rules: Rules, start: Beads, route: [Move], end: Beads) -> Bool {
+  decreases route.size
+
+  last = route.last() else return start == end
+  any before: Beads {
+    leads_to(rules, start, route[..route.size - 1], before) and rules.makes(before, last, end)
+  }
+}
+
+pub spec fn solves(rules: Rules, start: Beads, route: [Move], target: Beads) -> Bool {
+  any end: Beads { leads_to(rules, start, route, end) and is_turn(end, target) }
+}
+
 // All the necklaces within `radius` moves of the one that it spread from, in canonical form.
 type Wave {
   depths: Map<Beads, Size>,  // How many moves away each necklace is.
@@ -115,12 +129,13 @@ fn neighbors(rules: Rules, beads: Beads) -> List<Beads> {
 // The waves forget how a necklace was turned, so this finds the moves again on the real one.
 fn moves_along(rules: Rules, start: Beads, way: [Beads]) -> List<Move> {
   proved require way.size >= 1, is_turn(start, way[0]), is_walk(rules, way)
-  claim result.size == way.size - 1
+  claim result.size == way.size - 1 and solves(rules, start, result, way[way.size - 1])
   claim if result.size > 0 { rules.makes(start, result[0], way[1]) }
 
   var moves = List<Move>(), here: Beads = copy start
   for at in 1..way.size {
     invariant if at == 1 { here == start } else { rules.makes(start, moves[0], way[1]) }
+    invariant leads_to(rules, start, moves, here)
 
     proof rules.step_from_a_turn(way[at - 1], here, way[at])
     found = move_to(rules, here, way[at])
@@ -135,7 +150,9 @@ fn moves_along(rules: Rules, start: Beads, way: [Beads]) -> List<Move> {
 
 fn move_to(rules: Rules, beads: Beads, stop: Beads) -> (Move, Beads)? {
   claim if rules.is_step(beads, stop) { result is not none }
-  claim if result is some((move, next)) { rules.makes(beads, move, stop) and is_turn(next, stop) }
+  claim if result is some((move, next)) {
+    rules.makes(beads, move, next) and rules.makes(beads, move, stop) and is_turn(next, stop)
+  }
 
   moves = rules.legal_moves(beads)
   for move in moves {
@@ -153,6 +170,7 @@ pub fn shortest_route(rules: Rules, start: Beads, target: Beads) -> List<Move>? 
   // A move from a necklace that's too long couldn't be reversed, so the far wave would miss it.
   require start.size <= rules.max_beads, target.size <= rules.max_beads
   claim if result is some(route) { is_fewest(rules, start, target, route.size) }
+  claim if result is some(route) { solves(rules, start, route, target) }
   claim if result is some(route) and route.size > 0 {
     any next: Beads {
       rules.makes(start, route[0], next) and is_within(rules, next, target, route.size - 1)
@@ -179,7 +197,9 @@ pub fn shortest_route(rules: Rules, start: Beads, target: Beads) -> List<Move>? 
       way = outward.reversed() + onward[1..]
       proof ways_join(rules, outward, onward, way)
       proof walk_is_shortest(rules, start, way, target, near.radius + far.radius)
-      return moves_along(rules, start, way)
+      route = moves_along(rules, start, way)
+      proof solves_for_a_turn(rules, start, route, way[way.size - 1], target)
+      return route
     }
 
     proof no_meeting_no_route(rules, near, start, far, target)

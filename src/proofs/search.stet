@@ -194,6 +194,17 @@ proof fn walk_is_shortest(rules: Rules, start: Beads, way: [Beads], target: Bead
   if way.size > 1 { walk_is_within(rules, way, target, 1) }
 }
 
+proof fn solves_for_a_turn(rules: Rules, start: Beads, route: [Move], target: Beads, turn: Beads) {
+  require solves(rules, start, route, target), is_turn(target, turn)
+  claim solves(rules, start, route, turn)
+
+  prove every end: Beads {
+    if is_turn(end, target) { is_turn(end, turn) }
+  } by {
+    necklace.turns_add_up(end, target, turn)
+  }
+}
+
 // The far wave holds whatever can get to the target within its radius. If it has run out of
 // necklaces, that's all that can get there.
 proof fn far_wave_holds(rules: Rules, far: Wave, target: Beads, key: Beads, moves: Int) {
