@@ -1,8 +1,10 @@
 // Deals random puzzles, which get harder from level to level.
+part proofs/levels
+
 import random { Rng }
 import ./necklace { Bead, Beads }
 import ./puzzle { Puzzle }
-import ./rules { Rule, Rules }
+import ./rules { Move, Rule, Rules }
 import ./search
 
 pub const last_level = 10
@@ -34,7 +36,46 @@ const min_beads = 4
 
 const min_opening_moves = 3
 
+// These say what NOTES.md promises, with its numbers and not the constants above.
+spec fn has_two_colors(beads: Beads) -> Bool {
+  any a in beads {
+    any b in beads { a != b }
+  }
+}
+
+spec fn has_three_openings(puzzle: Puzzle) -> Bool {
+  any a: Move, b: Move, c: Move {
+    a != b
+      and b != c
+      and a != c
+      and puzzle.rules.allows(puzzle.start, a)
+      and puzzle.rules.allows(puzzle.start, b)
+      and puzzle.rules.allows(puzzle.start, c)
+  }
+}
+
+spec fn has_rule(route: [Move], rule: Int) -> Bool {
+  any move in route { move.rule == rule }
+}
+
+// It uses two rules or more, and there are no two that it leaves out.
+spec fn uses_its_rules(route: [Move], rule_count: Int) -> Bool {
+  (any a in route {
+    any b in route { a.rule != b.rule }
+  }) and every a in 0..rule_count, b in 0..a { has_rule(route, a) or has_rule(route, b) }
+}
+
+pub spec fn is_worth_playing(puzzle: Puzzle) -> Bool {
+  has_two_colors(puzzle.start)
+    and has_two_colors(puzzle.target)
+    and has_three_openings(puzzle)
+    and uses_its_rules(puzzle.solution, puzzle.rules.list.size)
+}
+
 pub fn deal(level: Level, edit rng: Rng) -> Puzzle {
+  claim is_worth_playing(result)
+  claim result.start.size >= 4 and result.target.size >= 4
+
   loop {
     if propose(difficulty(level), edit rng) is some(puzzle) and is_varied(puzzle) { return puzzle }
   }
@@ -42,6 +83,8 @@ pub fn deal(level: Level, edit rng: Rng) -> Puzzle {
 
 // Draws rules and one necklace, and then another from among those that are `par` moves away.
 fn propose(wanted: Difficulty, edit rng: Rng) -> Puzzle? {
+  claim if result is some(made) { made.start.size >= 4 and made.target.size >= 4 }
+
   colors = all_colors[..wanted.colors]
   list = try random_rules(wanted.rule_count, colors, edit rng)
   rules = Rules { list, max_beads: wanted.max_beads }
@@ -58,11 +101,21 @@ fn propose(wanted: Difficulty, edit rng: Rng) -> Puzzle? {
 // A puzzle is dull if a necklace is all one color, if it opens with little to choose from, or if
 // its solution leaves out more than one rule.
 fn is_varied(puzzle: Puzzle) -> Bool {
-  rules_used = Set.of(puzzle.solution.map(move => move.rule)).size
+  claim if result {
+    has_two_colors(puzzle.start) and has_two_colors(puzzle.target)
+  }
+
+  claim if result { has_three_openings(puzzle) }
+  claim if result { uses_its_rules(puzzle.solution, puzzle.rules.list.size) }
+
+  openings = puzzle.rules.legal_moves(puzzle.start)
+  rules_used = Set.of(puzzle.solution.map(move => move.rule))
+  proof three_moves_are_three_openings(puzzle, openings)
+  proof at_most_one_is_left_out(puzzle.solution, rules_used.keys(), puzzle.rules.list.size)
   Set.of(puzzle.start).size > 1
     and Set.of(puzzle.target).size > 1
-    and puzzle.rules.legal_moves(puzzle.start).size >= min_opening_moves
-    and rules_used >= max(2, puzzle.rules.list.size - 1)
+    and openings.size >= min_opening_moves
+    and rules_used.size >= max(2, puzzle.rules.list.size - 1)
 }
 
 // Returns none if it draws the same side twice, or two sides of a rule that begin alike.

@@ -1,4 +1,5 @@
 import ./fixtures { world_of }
+import ./model { turns }
 import ./necklace { letters }
 
 fn dealt(level: Level, seed: Int) -> Puzzle {
@@ -20,6 +21,32 @@ test "a dealt puzzle's par is what a plain search finds" {
   puzzle = dealt(each(1..=last_level), each(0..2))
   distances = world_of(puzzle.rules).distances(letters(puzzle.start))
   expect distances.get(letters(puzzle.target)) == puzzle.par()
+}
+
+// The claims on `deal` only cover the calls that return, so this also shows that it finishes.
+test "a dealt puzzle has two colors, three openings and a solution that uses its rules" (
+  seed: u64,
+) {
+  set_time_limit(120s)
+  var rng = random.new(seed)
+  puzzle = deal(rng.between(1, last_level), edit rng)
+  (start, target) = (letters(puzzle.start), letters(puzzle.target))
+  for word in [start, target] {
+    expect word.size >= 4 and word != word[..1].repeat(word.size)
+  }
+
+  world = world_of(puzzle.rules)
+  numbers = List.filled_by(puzzle.rules.list.size, rule => rule)
+  openings = turns(start).sum(word => numbers.count(rule => world.swapped(rule, word) is not none))
+  expect openings >= 3
+
+  var here: Beads = copy puzzle.start
+  for move in puzzle.solution {
+    here = puzzle.rules.play(here, move) else panic("an illegal move")
+  }
+
+  used = numbers.count(rule => puzzle.solution.any(move => move.rule == rule))
+  expect turns(target).has(letters(here)) and used >= 2 and numbers.size - used <= 1
 }
 
 test "a seed always deals the same puzzle, and another seed deals another" {

@@ -95,6 +95,7 @@ pub fn Rules.legal_moves(self, beads: Beads) -> List<Move> {
   }
 
   claim every move in result { @allows(beads, move) }
+  claim result.all_distinct(move => move)
 
   var moves = List<Move>()
   for at in 0..beads.size {
@@ -102,6 +103,8 @@ pub fn Rules.legal_moves(self, beads: Beads) -> List<Move> {
       invariant every move: Move, after: Beads {
         if @makes(beads, move, after) and (move.at, move.rule) < (at, rule) { moves.has(move) }
       }
+
+      invariant every move in moves { (move.at, move.rule) < (at, rule) }
 
       move = Move { rule, at }
       if @play(beads, move) is not none { moves.push(move) }

@@ -21,6 +21,10 @@ pub spec fn is_fewest(rules: Rules, beads: Beads, target: Beads, moves: Int) -> 
 
 // Each of these moves is legal in its turn, and together they make `start` into `end`.
 pub spec fn leads_to(rules: Rules, start: Beads, route: [Move], end: Beads) -> Bool {
+  claim if result {
+    every move in route { move.rule < rules.list.size }
+  }
+
   decreases route.size
 
   last = route.last() else return start == end
