@@ -45,9 +45,12 @@ pub type App {
 // The actions that may drop the puzzle for a new one.
 spec fn deals(action: Action) -> Bool { action is :next_puzzle | :harder | :easier }
 
-// Nothing has been played or asked for.
+// The puzzle is one for this level, and nothing has been played or asked for.
 spec fn App.is_fresh(self) -> Bool {
-  @game.moves.is_empty() and @hint is none and @hints_used == 0
+  levels.suits(@level, @game.puzzle)
+    and @game.moves.is_empty()
+    and @hint is none
+    and @hints_used == 0
 }
 
 pub fn App.new(level: Level, take rng: Rng) -> App {

@@ -2,10 +2,10 @@
 part proofs/levels
 
 import random { Rng }
-import ./necklace { Bead, Beads }
+import ./necklace { Bead, Beads, is_turn }
 import ./puzzle { Puzzle }
 import ./rules { Move, Rule, Rules }
-import ./search
+import ./search { is_fewest, is_within }
 
 pub const last_level = 10
 
@@ -37,6 +37,14 @@ const min_beads = 4
 const min_opening_moves = 3
 
 // These say what NOTES.md promises, with its numbers and not the constants above.
+spec fn Difficulty.is_met_by(self, puzzle: Puzzle) -> Bool {
+  puzzle.solution.size == @par
+    and puzzle.rules.list.size == @rule_count
+    and puzzle.rules.max_beads == @max_beads
+    and puzzle.start.size >= 4
+    and puzzle.target.size >= 4
+}
+
 spec fn has_two_colors(beads: Beads) -> Bool {
   any a in beads {
     any b in beads { a != b }
@@ -65,16 +73,19 @@ spec fn uses_its_rules(route: [Move], rule_count: Int) -> Bool {
   }) and every a in 0..rule_count, b in 0..a { has_rule(route, a) or has_rule(route, b) }
 }
 
-pub spec fn is_worth_playing(puzzle: Puzzle) -> Bool {
+spec fn is_varied_enough(puzzle: Puzzle) -> Bool {
   has_two_colors(puzzle.start)
     and has_two_colors(puzzle.target)
     and has_three_openings(puzzle)
     and uses_its_rules(puzzle.solution, puzzle.rules.list.size)
 }
 
+pub spec fn suits(level: Level, puzzle: Puzzle) -> Bool {
+  difficulty(level).is_met_by(puzzle) and is_varied_enough(puzzle)
+}
+
 pub fn deal(level: Level, edit rng: Rng) -> Puzzle {
-  claim is_worth_playing(result)
-  claim result.start.size >= 4 and result.target.size >= 4
+  claim suits(level, result)
 
   loop {
     if propose(difficulty(level), edit rng) is some(puzzle) and is_varied(puzzle) { return puzzle }
@@ -83,7 +94,7 @@ pub fn deal(level: Level, edit rng: Rng) -> Puzzle {
 
 // Draws rules and one necklace, and then another from among those that are `par` moves away.
 fn propose(wanted: Difficulty, edit rng: Rng) -> Puzzle? {
-  claim if result is some(made) { made.start.size >= 4 and made.target.size >= 4 }
+  claim if result is some(made) { wanted.is_met_by(made) }
 
   colors = all_colors[..wanted.colors]
   list = try random_rules(wanted.rule_count, colors, edit rng)
@@ -93,6 +104,7 @@ fn propose(wanted: Difficulty, edit rng: Rng) -> Puzzle? {
   distant = search.necklaces_at_distance(rules, first, wanted.par)
   chosen = try rng.choice(distant.filter(beads => beads.size >= min_beads))
   second = necklace.turned(chosen, rng.below(chosen.size))
+  proof par_is_the_distance(rules, first, chosen, second, wanted.par)
 
   // The second is usually the longer, so without this the player would nearly always add beads.
   if rng.chance(0.5) { Puzzle.of(rules, first, second) } else { Puzzle.of(rules, second, first) }
@@ -120,6 +132,8 @@ fn is_varied(puzzle: Puzzle) -> Bool {
 
 // Returns none if it draws the same side twice, or two sides of a rule that begin alike.
 fn random_rules(count: Size, colors: [Bead], edit rng: Rng) -> List<Rule>? {
+  claim if result is some(drawn) { drawn.size == count }
+
   var list = List<Rule>(), sides = Set<Beads>()
   for _ in 0..count {
     (left_size, right_size) = rule_shapes[rng.below(rule_shapes.size)]

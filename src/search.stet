@@ -223,7 +223,21 @@ pub fn shortest_route(rules: Rules, start: Beads, target: Beads) -> List<Move>? 
 
 // Returns the canonical form of each necklace whose shortest route from `start` has `moves` moves.
 pub fn necklaces_at_distance(rules: Rules, start: Beads, moves: Size) -> List<Beads> {
+  require start.size <= rules.max_beads
+  claim every beads in result { is_fewest(rules, beads, start, moves) }
+
   var wave = Wave.new(start)
-  for _ in 0..moves { wave.spread(rules) }
+  for done in 0..moves {
+    invariant wave.is_sound(rules, start) and wave.radius == done
+
+    spec before = wave
+    wave.spread(rules)
+    proof spreading_keeps_it_sound(rules, before, wave, start)
+  }
+
+  prove every beads in wave.edge { is_fewest(rules, beads, start, moves) } by {
+    depth_is_fewest(rules, wave, start, beads, moves)
+  }
+
   wave.edge
 }

@@ -1,5 +1,28 @@
-// Why the counts in `is_varied` give what's promised of a dealt puzzle.
+// Why a dealt puzzle has its level's par, and why the counts in `is_varied` give what's promised.
 part of levels
+
+// It's as far from a turn of `distant` to `first`, and as far back again.
+proof fn par_is_the_distance(rules: Rules, first: Beads, distant: Beads, turn: Beads, moves: Int) {
+  require is_fewest(rules, distant, first, moves), is_turn(distant, turn)
+  claim every par: Int {
+    if first.size <= rules.max_beads
+        and turn.size <= rules.max_beads
+        and (is_fewest(rules, first, turn, par) or is_fewest(rules, turn, first, par)) {
+      par == moves
+    }
+  } by {
+    necklace.turns_go_both_ways(distant, turn)
+    search.within_from_a_turn(rules, distant, turn, first, moves)
+    if is_within(rules, first, turn, par) { search.route_can_be_reversed(rules, first, turn, par) }
+    if is_within(rules, turn, first, par - 1) {
+      search.route_can_be_reversed(rules, turn, first, par - 1)
+    }
+
+    search.within_from_a_turn(rules, turn, distant, first, par)
+    search.more_moves_will_do(rules, distant, first, par, moves - 1)
+    search.more_moves_will_do(rules, turn, first, moves, par - 1)
+  }
+}
 
 proof fn three_moves_are_three_openings(puzzle: Puzzle, moves: [Move]) {
   require moves.all_distinct(move => move)

@@ -302,3 +302,68 @@ proof fn no_meeting_no_route(rules: Rules, near: Wave, start: Beads, far: Wave, 
     }
   }
 }
+
+proof fn depth_is_enough(rules: Rules, wave: Wave, origin: Beads, key: Beads, depth: Int) {
+  require wave.is_sound(rules, origin), wave.depths.has(key), wave.depths[key] == depth
+  claim is_within(rules, key, origin, depth)
+  decreases depth
+
+  if depth > 0 {
+    prove steps_to_depth(wave.depths, rules, key, depth - 1)
+    prove every nearer: Beads {
+      if wave.depths.get(nearer) == depth - 1 { is_within(rules, nearer, origin, depth - 1) }
+    } by {
+      depth_is_enough(rules, wave, origin, nearer, depth - 1)
+    }
+  }
+}
+
+proof fn depth_is_fewest(rules: Rules, wave: Wave, origin: Beads, key: Beads, depth: Int) {
+  require wave.is_sound(rules, origin), wave.depths.has(key), wave.depths[key] == depth
+  claim is_fewest(rules, key, origin, depth)
+
+  depth_is_enough(rules, wave, origin, key, depth)
+  if is_within(rules, key, origin, depth - 1) {
+    far_wave_holds(rules, wave, origin, key, depth - 1)
+  }
+}
+
+// A route to one necklace can be carried on by a route from there.
+proof fn routes_add_up(rules: Rules, a: Beads, b: Beads, c: Beads, first: Int, second: Int) {
+  require is_within(rules, a, b, first), is_within(rules, b, c, second)
+  claim is_within(rules, a, c, first + second)
+  decreases first
+
+  if is_turn(a, b) {
+    within_from_a_turn(rules, b, a, c, second)
+    more_moves_will_do(rules, a, c, second, first + second)
+  } else {
+    prove every next: Beads {
+      if is_within(rules, next, b, first - 1) { is_within(rules, next, c, first - 1 + second) }
+    } by {
+      routes_add_up(rules, next, b, c, first - 1, second)
+    }
+  }
+}
+
+pub proof fn route_can_be_reversed(rules: Rules, from: Beads, to: Beads, moves: Int) {
+  require from.size <= rules.max_beads, is_within(rules, from, to, moves)
+  claim is_within(rules, to, from, moves)
+  decreases moves
+
+  if is_turn(from, to) {
+    necklace.turns_go_both_ways(from, to)
+  } else {
+    prove every next: Beads {
+      if rules.is_step(from, next) and is_within(rules, next, to, moves - 1) {
+        is_within(rules, to, from, moves)
+      }
+    } by {
+      route_can_be_reversed(rules, next, to, moves - 1)
+      rules.step_can_be_reversed(from, next)
+      prove necklace.read_from(from, 0) == from
+      prove is_within(rules, from, from, 0)
+      routes_add_up(rules, to, next, from, moves - 1, 1)
+    }
+  }
+}
