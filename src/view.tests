@@ -1,5 +1,6 @@
 // A Session runs the view with no terminal.
 import random
+import extra/tui { Color }
 import ./fixtures { puzzle_of }
 
 const left = "\x1b[D"
@@ -71,6 +72,21 @@ test "n, + and - change the level" {
 test "the necklace marks the beads to be swapped, and where else the rule fits" {
   screen = screen_after(left)
   expect screen.contains("█[R]█") and screen.contains("█[B]█") and screen.count("•") == 1
+}
+
+test "a letter has the same color wherever it's drawn, and no other letter has that color" {
+  var app = App.with_puzzle(puzzle_of("RB=G GY=P", 6, "RBYGP", "PGP"), 1, random.new(0))
+  var session = ui.Session.new((80, 24)), painted = Set<(Text, Color)>()
+  frame = session.render((edit provider) => with ui.View = edit provider { show(edit app) })
+  for row in frame.runs() {
+    for run in row {
+      if run.style.background is :usual { continue }
+      painted.add((run.text.trim_chars(ascii_set("[]")), run.style.color))
+    }
+  }
+
+  expect painted.map(((letter, _)) => letter).sorted() == ["B", "G", "P", "R", "Y"]
+  expect Set.of(painted.map(((_, color)) => color)).size == 5
 }
 
 test "a window that's too small says so, and the game is still there when it grows" {
