@@ -162,7 +162,12 @@ fn moves_left(seen: Screen, word: Str) -> Size {
 }
 
 // What the player remembers of a puzzle.
-type Notes { rules_used: List<Size> = [], hints: Size = 0, has_hint: Bool = false }
+type Notes {
+  past: List<Screen> = [],
+  rules_used: List<Size> = [],
+  hints: Size = 0,
+  has_hint: Bool = false,
+}
 
 fn Notes.add(edit self, key: Str, before: Screen, after: Screen) {
   if after.moves > before.moves { @rules_used.push(before.chosen() + 1) }
@@ -208,6 +213,9 @@ fn Notes.expect_the_result(self, seen: Screen) {
 fn Player.press_and_check(edit self, key: Str, edit notes: Notes) -> Screen {
   before = @press("")
   seen = @press(key)
+  expect_the_game(seen, @app)
+  expect_the_marks(seen)
+  expect_the_key(key, before, seen, edit notes.past)
   notes.add(key, before, seen)
   if seen.is_won() {
     notes.expect_the_result(seen)

@@ -58,6 +58,12 @@ test "a detour counts, unless it's undone" {
   expect screen_after("d\r{each("u", "\x7f", "r")}dd\r2\r").contains("Solved in 2 moves")
 }
 
+test "a win that's just one move over par isn't called par" {
+  puzzle = puzzle_of("R=G G=B R=B B=Y", 2, "RP", "YP")
+  screen = screen_after("1\r2\r4\r", App.with_puzzle(puzzle, 1, random.new(0)))
+  expect screen.contains("Solved in 3 moves. That's 1 over par.")
+}
+
 test "a hint says how far there is to go, and whether par is still in reach" {
   expect screen_after("h").contains("use rule 1 here, with 2 moves to go. You can still make par.")
   expect screen_after("d\rh").contains("with 3 moves to go. To make par, undo instead.")
