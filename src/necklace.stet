@@ -39,7 +39,7 @@ pub fn canonical(beads: Beads) -> Beads {
 
   var least = copy beads
   for first in 1..beads.size {
-    invariant is_turn(beads, least)
+    invariant is_turn(beads, least)  // It's only ever replaced by another turn.
 
     candidate = turned(beads, first)
     if candidate < least { least = candidate }

@@ -138,6 +138,7 @@ fn moves_along(rules: Rules, start: Beads, way: [Beads]) -> List<Move> {
 
   var moves = List<Move>(), here: Beads = copy start
   for at in 1..way.size {
+    // The first move is the one that a hint gives.
     invariant if at == 1 { here == start } else { rules.makes(start, moves[0], way[1]) }
     invariant leads_to(rules, start, moves, here)
 
@@ -201,9 +202,7 @@ pub fn shortest_route(rules: Rules, start: Beads, target: Beads) -> List<Move>? 
       way = outward.reversed() + onward[1..]
       proof ways_join(rules, outward, onward, way)
       proof walk_is_shortest(rules, start, way, target, near.radius + far.radius)
-      route = moves_along(rules, start, way)
-      proof solves_for_a_turn(rules, start, route, way[way.size - 1], target)
-      return route
+      return moves_along(rules, start, way)
     }
 
     proof no_meeting_no_route(rules, near, start, far, target)

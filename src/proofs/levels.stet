@@ -14,11 +14,7 @@ proof fn par_is_the_distance(rules: Rules, first: Beads, distant: Beads, turn: B
     necklace.turns_go_both_ways(distant, turn)
     search.within_from_a_turn(rules, distant, turn, first, moves)
     if is_within(rules, first, turn, par) { search.route_can_be_reversed(rules, first, turn, par) }
-    if is_within(rules, turn, first, par - 1) {
-      search.route_can_be_reversed(rules, turn, first, par - 1)
-    }
 
-    search.within_from_a_turn(rules, turn, distant, first, par)
     search.more_moves_will_do(rules, distant, first, par, moves - 1)
     search.more_moves_will_do(rules, turn, first, moves, par - 1)
   }
@@ -28,13 +24,6 @@ proof fn three_moves_are_three_openings(puzzle: Puzzle, moves: [Move]) {
   require moves.all_distinct(move => move)
   require every move in moves { puzzle.rules.allows(puzzle.start, move) }
   claim if moves.size >= 3 { has_three_openings(puzzle) }
-
-  if moves.size >= 3 {
-    prove moves[0] != moves[1] and moves[1] != moves[2] and moves[0] != moves[2]
-    prove puzzle.rules.allows(puzzle.start, moves[0])
-    prove puzzle.rules.allows(puzzle.start, moves[1])
-    prove puzzle.rules.allows(puzzle.start, moves[2])
-  }
 }
 
 // If two rules were left out, they and the ones that are used would be more than there are.
@@ -44,7 +33,6 @@ proof fn at_most_one_is_left_out(route: [Move], used: [Int], rule_count: Int) {
   claim if used.size >= max(2, rule_count - 1) { uses_its_rules(route, rule_count) }
 
   if used.size >= max(2, rule_count - 1) {
-    prove used[0] != used[1] and has_rule(route, used[0]) and has_rule(route, used[1])
     prove every a in 0..rule_count, b in 0..a { used.has(a) or used.has(b) } by {
       if not used.has(a) and not used.has(b) {
         pigeonhole_in_range(used + [a, b], rule => rule, 0, rule_count)

@@ -38,6 +38,6 @@ pub proof fn turns_share_a_canonical(a: [Bead], least_a: [Bead], b: [Bead], leas
   if least_a == least_b { turns_add_up(a, least_a, b) }
   if is_turn(a, b) {
     turns_go_both_ways(least_a, least_b)
-    prove least_a <= least_b and least_b <= least_a
+    prove least_a <= least_b and least_b <= least_a  // Each is the least turn of the other.
   }
 }

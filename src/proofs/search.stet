@@ -194,17 +194,6 @@ proof fn walk_is_shortest(rules: Rules, start: Beads, way: [Beads], target: Bead
   if way.size > 1 { walk_is_within(rules, way, target, 1) }
 }
 
-proof fn solves_for_a_turn(rules: Rules, start: Beads, route: [Move], target: Beads, turn: Beads) {
-  require solves(rules, start, route, target), is_turn(target, turn)
-  claim solves(rules, start, route, turn)
-
-  prove every end: Beads {
-    if is_turn(end, target) { is_turn(end, turn) }
-  } by {
-    necklace.turns_add_up(end, target, turn)
-  }
-}
-
 // The far wave holds whatever can get to the target within its radius. If it has run out of
 // necklaces, that's all that can get there.
 proof fn far_wave_holds(rules: Rules, far: Wave, target: Beads, key: Beads, moves: Int) {
@@ -309,7 +298,6 @@ proof fn depth_is_enough(rules: Rules, wave: Wave, origin: Beads, key: Beads, de
   decreases depth
 
   if depth > 0 {
-    prove steps_to_depth(wave.depths, rules, key, depth - 1)
     prove every nearer: Beads {
       if wave.depths.get(nearer) == depth - 1 { is_within(rules, nearer, origin, depth - 1) }
     } by {
@@ -362,7 +350,6 @@ pub proof fn route_can_be_reversed(rules: Rules, from: Beads, to: Beads, moves: 
       route_can_be_reversed(rules, next, to, moves - 1)
       rules.step_can_be_reversed(from, next)
       prove necklace.read_from(from, 0) == from
-      prove is_within(rules, from, from, 0)
       routes_add_up(rules, to, next, from, moves - 1, 1)
     }
   }
