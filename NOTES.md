@@ -26,4 +26,5 @@
 - After a win she can undo or restart, but can't swap. Any win opens the next level, even one that's
   over par, and level 10 repeats with new puzzles.
 - n, + and - drop the current puzzle without asking. Nothing is saved between runs.
-- While the window is too small to show the game, every key but q (and Ctrl-C or Ctrl-Z) is ignored.
+- While the window is too small to show the game, its keys are ignored, except for quitting.
+- The result's list of the rules that she used is cut short if it doesn't fit on its line.

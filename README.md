@@ -32,22 +32,56 @@ from par 2, with two rules and up to six beads, to par 10, with five rules and u
 ## What's proved
 These hold for any rules, necklaces and length limit.
 - A move swaps one side of a rule for the other, in either direction and even across the clasp, and
-  keeps within the length limit. Until you've won, no such move is refused.
+  keeps within the length limit. Until you've won, no such move is refused, and after that all are.
 - You've won exactly when your necklace is a turned copy of the target.
 - Every puzzle can be solved in par, and not in fewer moves, under the limit that you have. It stays
   solvable whatever you play.
+- Your necklace is what your moves have made of the start, up to how it's turned.
 - There's a hint until you've won. It's the first move of a shortest route from your necklace, its
   count of the moves left is exact, and it isn't kept once it's wrong.
-- Applying a move gives the necklace that was worked out for its preview, and costs one move.
-- Undo leaves the necklace and the count of moves as they were before the move.
+- Applying a move gives the necklace that was worked out for its preview, and costs one move. One
+  that can't be played changes nothing.
+- Undo leaves the necklace and the count of moves as they were before the move. Restart gives back
+  the same puzzle's start, with no moves.
+- Moving the cursor, picking a rule, taking a hint, and opening or closing the help leave your
+  puzzle, necklace and moves alone. The cursor is always on a bead.
+- The places that are worked out for the dots and Tab are exactly those where the rule can be played.
+- A hint adds one to your count of hints, unless you've had one since your last swap or undo. Only a
+  new puzzle clears the count, so restarting doesn't.
+- Asking for a new puzzle goes up a level after any win, even one over par, as far as level 10.
+  Without a win it keeps the level.
+
+These hold for each puzzle that's dealt, at any level and from any seed.
+- It has the par, the number of rules and the length limit that the table of levels gives.
+- Both necklaces have at least four beads and two colors, and there are at least three opening moves.
+- Some shortest solution uses two or more rules, and leaves out at most one.
+
+Dealing ensures the colors, the opening moves and the use of rules by checking each puzzle, and
+drawing another if it falls short. The proof is that none gets past that check.
+
+## Where the proofs stop
+They begin at an action, such as "apply" or "restart", and end at the state that it leaves. They say
+nothing about which key gives which action, or about what's drawn. They're about calls that return,
+so they don't show that dealing and searching finish, or that nothing panics. Indexes, arithmetic
+and `require` lines that the compiler couldn't prove are checked at run time.
 
 ## What's only tested
-- The keys, and all that's drawn, including the preview and the hint.
-- That a puzzle has its level's par, and that dealing and searching finish. At level 10, the slowest
-  of 1,500 deals, and of as many hints after long detours, each took under half a second.
+- All that's drawn. src/play.tests types random keys into dealt puzzles of every level, in windows
+  of many sizes, and reads the screen's text back after each key:
+  - The score, the rules, both rings and the arrow agree with the game.
+  - The ticks, dots, brackets and preview rows agree with a slow, separate model.
+  - Enter gives the necklace that the After row showed, and u and r bring back the earlier ones.
+  - The hint line and the result are right after detours. Their distances come from the proved
+    search, which is run on the rules and necklaces that the screen shows.
+  - At levels 1 to 5, a player who has only the screen and the model makes par.
+- The keys, where they take the cursor, and that they're ignored in a window that's too small.
+- That each dot and arrow is nearest to its own bead, the colors, and the spin after a win.
+- The numbers in the table of levels, and that a seed repeats its puzzles.
+- That dealing and searching finish. At level 10, the slowest of 1,500 deals, and of as many hints
+  after long detours, each took under half a second.
 
-The tests also compare moves, par and hints with a slow, separate model, and test/run.stet solves a
-level 10 puzzle in the built program.
+The tests also compare moves, par and hints with the model, and test/run.stet solves a level 10
+puzzle in the built program.
 
 ## Where things are
 | In src/ | What it has |
@@ -58,3 +92,4 @@ level 10 puzzle in the built program.
 | game, app | One attempt, and the cursor and actions around it |
 | keys, view, ring, paint | The keys and the screen |
 | proofs/ | The lemmas behind the claims |
+| model.tests, screen.tests | The slow model, and the reader of the screen, which call none of the program's code |
