@@ -46,8 +46,8 @@ These hold for any rules, necklaces and length limit.
 - Moving the cursor, picking a rule, taking a hint, and opening or closing the help leave your
   puzzle, necklace and moves alone. The cursor is always on a bead.
 - The places that are worked out for the dots and Tab are exactly those where the rule can be played.
-- A hint adds one to your count of hints, unless you've had one since your last swap or undo. Only a
-  new puzzle clears the count, so restarting doesn't.
+- A hint adds one to your count of hints, unless you've had one since a move was last made or taken
+  back. Only a new puzzle clears the count, so restarting doesn't.
 - Asking for a new puzzle goes up a level after any win, even one over par, as far as level 10.
   Without a win it keeps the level.
 
