@@ -39,6 +39,15 @@ test "a hint selects its move, counts once, and goes when the necklace changes" 
   expect after([:hint, :apply]).hint is none and after([:hint, :apply, :hint, :undo]).hint is none
 }
 
+// A search for each of these would run far past the test's time limit.
+test "holding the hint key doesn't freeze the game" {
+  var app = App.new(10, random.new(3))
+  app.act(:hint)
+  first = copy app.hint
+  for _ in 0..20_000 { app.act(:hint) }
+  expect app.hint == first and app.selected == first?.move and app.hints_used == 1
+}
+
 test "undo and restart don't clear the count of hints" {
   back = each(Action.undo, :restart)
   expect after([:hint, :apply, back]).hints_used == 1
