@@ -6,6 +6,7 @@ import ./levels { Level }
 import ./necklace
 import ./puzzle { Puzzle }
 import ./rules { Move }
+import ./search
 
 const spin_steps = 20
 
@@ -104,6 +105,11 @@ pub fn App.act(edit self, action: Action) {
 
   claim if not deals(action) and action is not :hint {
     @hint == if @game.moves == old @game.moves { old @hint } else { none }
+  }
+
+  // The screen is frozen during a search, so only a new puzzle or a new hint may start one.
+  claim if not deals(action) and @hints_used == old @hints_used {
+    search.shortest_route never called
   }
 
   // Any win opens the next level, whatever it took.
