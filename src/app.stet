@@ -206,10 +206,12 @@ fn App.undo(edit self) {
   @hint = none
 }
 
-// Asking again about the same necklace isn't counted.
+// Asking again about the same necklace selects the same hint, and isn't counted.
 fn App.ask_for_hint(edit self) {
-  if @hint is none { @hints_used += 1 }
-  hint = @game.hint() else panic("a game that isn't won has a hint")
-  @selected = hint.move
-  @hint = hint
+  if @hint is none {
+    @hint = @game.hint()
+    @hints_used += 1
+  }
+
+  @selected = @hint?.move else panic("a game that isn't won has a hint")
 }
