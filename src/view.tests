@@ -58,6 +58,10 @@ test "a detour counts, unless it's undone" {
   expect screen_after("d\r{each("u", "\x7f", "r")}dd\r2\r").contains("Solved in 2 moves")
 }
 
+test "Backspace undoes on a terminal that sends it as Ctrl-H" {
+  expect screen_after("d\r\x08").contains("Moves 0")
+}
+
 test "a win that's just one move over par isn't called par" {
   puzzle = puzzle_of("R=G G=B R=B B=Y", 2, "RP", "YP")
   screen = screen_after("1\r2\r4\r", App.with_puzzle(puzzle, 1, random.new(0)))
