@@ -1,0 +1,58 @@
+// Types each key that README.md lists, in each way that terminals send it.
+import random
+import extra/term_ui as ui
+import ./app { App }
+import ./fixtures { puzzle_of }
+import ./view
+
+const spellings: List<(Action, List<Text>)> = [
+  (:clockwise, ["d", "\x1b[C", "\x1bOC"]),
+  (:counterclockwise, ["a", "\x1b[D", "\x1bOD"]),
+  (:next_rule, ["s", "\x1b[B", "\x1bOB"]),
+  (:previous_rule, ["w", "\x1b[A", "\x1bOA"]),
+  (:pick_rule(0), ["1"]),
+  (:pick_rule(1), ["2"]),
+  (:pick_rule(2), ["3"]),
+  (:pick_rule(3), ["4"]),
+  (:pick_rule(4), ["5"]),
+  (:next_fit, ["\t"]),
+  (:apply, [" ", "\r", "\x1bOM"]),
+  (:undo, ["u", "\x7f", "\x08"]),
+  (:restart, ["r"]),
+  (:hint, ["h"]),
+  (:next_puzzle, ["n"]),
+  (:harder, ["+", "="]),
+  (:easier, ["-"]),
+  (:help, ["?"]),
+]
+
+// It has five rules and two moves to take back, so that one action can't pass for another.
+fn midgame() -> App {
+  puzzle = puzzle_of("RB=G GG=Y BY=P PR=B YY=R", 9, "RBRBPRBRB", "YPY")
+  var app = App.with_puzzle(puzzle, 2, random.new(0))
+  for _ in 0..2 {
+    app.act(:next_fit)
+    app.act(:apply)
+  }
+
+  app
+}
+
+fn screen_after(typed: Str, take app: App) -> Text {
+  var session = ui.Session.new((80, 24))
+  session.send_keys(typed)
+  session.render((edit provider) => with ui.View = edit provider { view.show(edit app) }).text()
+}
+
+test "each key does its action, however the terminal sends it" {
+  (action, ways) = spellings[each(0..spellings.size)]
+  var before = midgame()
+  if action == :pick_rule(0) { before.act(:next_rule) }  // Rule 1 is chosen already.
+
+  var after = copy before
+  after.act(action)
+  expect screen_after("", after) != screen_after("", before)
+  for typed in ways {
+    expect screen_after(typed, before) == screen_after("", after)
+  }
+}
