@@ -1,5 +1,5 @@
 // What each key does.
-import extra/tui { Key }
+import extra/tui { Event, Key }
 import ./app { Action }
 
 pub const descriptions: List<(Text, Text)> = [
@@ -14,6 +14,15 @@ pub const descriptions: List<(Text, Text)> = [
   ("+ -", "harder or easier puzzle"),
   ("q", "quit"),
 ]
+
+// Returns the key, if it was pressed by itself.
+pub fn plain_key(event: Event) -> Key? {
+  match event {
+    :key(key, :plain) => key
+    :key(:char('h'), :ctrl) => :backspace  // as some terminals send it
+    else => none
+  }
+}
 
 pub fn action_for(key: Key) -> Action? {
   match key {

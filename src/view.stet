@@ -36,7 +36,7 @@ pub fn show(edit app: App) {
 
 fn handle_keys(edit app: App) {
   ui.intercept_keys(event => {
-    :key(key, :plain) = event else return false
+    key = keys.plain_key(event) else return false
     if app.is_help_open {
       app.close_help()
     } else {
