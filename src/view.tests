@@ -149,6 +149,8 @@ test "? opens the help, and the key that closes it does nothing else" {
   expect screen_after("?{each("n", "d", "q", "?", "\x1b")}") == screen_after("")
 }
 
+test "Shift-Tab closes the help" { expect screen_after("?\x1b[Z") == screen_after("") }
+
 // Returns the letters in each row of the panel that begins at this column.
 fn ring_letters(screen: Str, column: Size) -> List<List<Char>> {
   screen.lines()[2..17].map(row => row.char_list()[column..column + 27].filter(c => c is 'A'..='Z'))
