@@ -1,6 +1,7 @@
 // Types each key that README.md lists, in each way that terminals send it.
 import random
 import extra/term_ui as ui
+import extra/tui { Mods }
 import ./app { App }
 import ./fixtures { puzzle_of }
 import ./view
@@ -38,10 +39,14 @@ fn midgame() -> App {
   app
 }
 
+fn render(edit session: ui.Session, edit app: App) -> Text {
+  session.render((edit provider) => with ui.View = edit provider { view.show(edit app) }).text()
+}
+
 fn screen_after(typed: Str, take app: App) -> Text {
   var session = ui.Session.new((80, 24))
   session.send_keys(typed)
-  session.render((edit provider) => with ui.View = edit provider { view.show(edit app) }).text()
+  render(edit session, edit app)
 }
 
 test "each key does its action, however the terminal sends it" {
@@ -54,5 +59,25 @@ test "each key does its action, however the terminal sends it" {
   expect screen_after("", after) != screen_after("", before)
   for typed in ways {
     expect screen_after(typed, before) == screen_after("", after)
+  }
+}
+
+test "any key closes the help, with any modifiers, and leaves the game as it was" (key: Key) {
+  var app = midgame(), session = ui.Session.new((80, 24))
+  before = render(edit session, edit app)
+  for mods in Mods.all {
+    session.send_keys("?")
+    expect render(edit session, edit app).contains("How to play")
+    session.send_event(:key(key, mods))
+    expect render(edit session, edit app) == before
+  }
+}
+
+test "a listed key only closes the help, however the terminal sends it" {
+  app = midgame()
+  for (_, ways) in spellings {
+    for typed in ways {
+      expect screen_after("?{typed}", app) == screen_after("", app)
+    }
   }
 }
