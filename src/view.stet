@@ -36,13 +36,14 @@ pub fn show(edit app: App) {
 
 fn handle_keys(edit app: App) {
   ui.intercept_keys(event => {
-    key = keys.plain_key(event) else return false
-    if app.is_help_open {
+    key = keys.plain_key(event)
+    if app.is_help_open and event is :key(_, _) {
       app.close_help()
-    } else {
-      app.act(keys.action_for(key) else return false)
+      return key is not none  // The rest are passed on, so that Ctrl-C and Ctrl-Z still work.
     }
 
+    pressed = key else return false
+    app.act(keys.action_for(pressed) else return false)
     true
   })
 }
