@@ -88,3 +88,14 @@ test "the selection is always a real bead and rule" (seed: u64, actions: List<Ac
     expect app.selected.at < app.game.beads.size and app.selected.rule < app.rule_count()
   }
 }
+
+// Returns how far this necklace has spun, once it has stopped on the target.
+fn final_spin(word: Str, target: Str) -> F64 {
+  var app = App.with_puzzle(puzzle_of("RB=G", 10, word, target), 1, random.new(0))
+  while app.is_spinning() { app.advance_spin() }
+  app.spin()
+}
+
+test "a target that repeats is reached by the nearer of its two copies" {
+  expect final_spin("BRGBRG", "RGBRGB") == -1.0
+}
