@@ -1,4 +1,5 @@
 import ./fixtures { beads, puzzle_of }
+import ./model
 
 // Par is 2: rule 0 at the last bead, and then rule 1 at the last bead.
 fn after(actions: [Action], level: Level = 1) -> App {
@@ -98,4 +99,17 @@ fn final_spin(word: Str, target: Str) -> F64 {
 
 test "a target that repeats is reached by the nearer of its two copies" {
   expect final_spin("BRGBRG", "RGBRGB") == -1.0
+}
+
+test "a win spins onto the target, and no shorter spin would do" (seed: u64) {
+  var rng = random.new(seed)
+  repeats = rng.between(1, 3)
+  target = model.random_word(edit rng, 10 / repeats).repeat(repeats)
+  words = model.turns(target)
+  for word in words {
+    exact = final_spin(word, target)
+    spin = exact.to_int() else panic("a spin is finite")
+    expect F64(spin) == exact and words[spin.floor_mod(words.size)] == word
+    for less in 1 - spin.abs()..spin.abs() { expect words[less.floor_mod(words.size)] != word }
+  }
 }
