@@ -165,14 +165,16 @@ pub fn App.advance_spin(edit self) {
 // Returns how many beads clockwise to draw her necklace from its usual position. After a win, it
 // spins the short way round until it lines up with the target.
 pub fn App.spin(self) -> F64 {
-  size = @game.puzzle.target.size
-  for places in 0..size {
-    if necklace.turned(@game.puzzle.target, places) != @game.beads { continue }
-    short_way = if 2 * places <= size { places } else { places - size }
-    return F64(short_way) * F64(@spin_step) / F64(spin_steps)
+  target = @game.puzzle.target
+  var ways = List<Int>()
+  for places in 0..target.size {
+    if necklace.turned(target, places) == @game.beads {
+      ways.extend([places, places - target.size])
+    }
   }
 
-  0.0
+  short_way = ways.min_by(way => way.abs()) else return 0.0  // She hasn't won.
+  F64(short_way) * F64(@spin_step) / F64(spin_steps)
 }
 
 // Returns each place where the chosen rule can be played, clockwise from the clasp.
