@@ -46,6 +46,24 @@ pub type App {
 // The actions that may drop the puzzle for a new one.
 spec fn deals(action: Action) -> Bool { action is :next_puzzle | :harder | :easier }
 
+// `b` comes just after `a`, in a loop of this size.
+spec fn follows(a: Int, b: Int, size: Int) -> Bool { b == a + 1 or (b == 0 and a == size - 1) }
+
+// What a step of the cursor, or a choice of rule, leaves selected.
+spec fn is_steered(action: Action, before: App, now: Move) -> Bool {
+  was = before.selected
+  bead_count = before.game.beads.size
+  rule_count = before.game.puzzle.rules.list.size
+  match action {
+    :clockwise => now.rule == was.rule and follows(was.at, now.at, bead_count)
+    :counterclockwise => now.rule == was.rule and follows(now.at, was.at, bead_count)
+    :next_rule => now.at == was.at and follows(was.rule, now.rule, rule_count)
+    :previous_rule => now.at == was.at and follows(now.rule, was.rule, rule_count)
+    :pick_rule(rule) => now == if rule < rule_count { Move { rule, at: was.at } } else { was }
+    else => true
+  }
+}
+
 // The puzzle is one for this level, and nothing has been played or asked for.
 spec fn App.is_fresh(self) -> Bool {
   levels.suits(@level, @game.puzzle)
@@ -94,6 +112,9 @@ pub fn App.act(edit self, action: Action) {
       and ((old @game).is_won() or (old @game).preview(old @selected) is none) {
     identical(self, old self)
   }
+
+  // She can select any move: the cursor steps through every bead, and each rule can be picked.
+  claim if not (old @game).is_won() { is_steered(action, old self, @selected) }
 
   claim if action is :help { @is_help_open and @selected == old @selected }
 
