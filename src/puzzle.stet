@@ -20,6 +20,10 @@ pub fn Puzzle.of(rules: Rules, start: Beads, target: Beads) -> Puzzle? {
     made.rules == rules and made.start == start and made.target == target
   }
 
+  claim if result is none and start.size <= rules.max_beads and target.size <= rules.max_beads {
+    every moves: Int { not search.is_within(rules, start, target, moves) }
+  }
+
   if start.size > rules.max_beads or target.size > rules.max_beads { return none }
   Puzzle { rules, start, target, solution: try search.shortest_route(rules, start, target) }
 }
