@@ -120,9 +120,17 @@ fn expect_the_swap(before: Screen, after: Screen) {
   }
 }
 
+// Tab takes the arrow to the first dot that's clockwise from it, and leaves it if there's none.
+fn expect_the_jump(before: Screen, after: Screen) {
+  arrow = before.yours.arrow else return
+  nearest = before.yours.dots.min_by(dot => (dot - arrow).floor_mod(before.bead_count))
+  expect after.yours.arrow == (nearest else arrow) and after.chosen() == before.chosen()
+}
+
 // `past` has the screen before each move that hasn't been taken back.
 fn expect_the_key(key: Str, before: Screen, after: Screen, edit past: List<Screen>) {
   expect after.world() == before.world() and after.target == before.target
+  if key == "\t" { expect_the_jump(before, after) }
   match key {
     "\r" | " " => {
       expect_the_swap(before, after)
