@@ -82,6 +82,17 @@ test "the level can be changed by hand, as far as the first and the last" {
   expect after([:harder], level: 10).game == after([]).game
 }
 
+test "the seed decides the later puzzles too" {
+  action = each(Action.next_puzzle, :harder, :easier)
+  games = [7, 7, 8].map(seed => {
+    var app = App.new(3, random.new(seed))
+    app.act(action)
+    app.game
+  })
+
+  expect games[0] == games[1] and games[0] != games[2]
+}
+
 test "the selection is always a real bead and rule" (seed: u64, actions: List<Action>) {
   var app = App.new(1, random.new(seed))
   for action in actions {

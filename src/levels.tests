@@ -16,6 +16,17 @@ test "each level deals a puzzle with its par, rules and limit" {
   expect puzzle.start.size >= 4 and puzzle.target.size >= 4
 }
 
+test "each level uses its number of colors" {
+  set_time_limit(120s)
+  level = each(1..=last_level)
+  var colors = Set<Bead>()
+  for seed in 0..5 {
+    for rule in dealt(level, seed).rules.list { colors.extend(rule.left + rule.right) }
+  }
+
+  expect colors.size == [3, 3, 4, 4, 4, 4, 5, 5, 5, 5][level - 1]
+}
+
 test "a dealt puzzle's par is what a plain search finds" {
   set_time_limit(120s)
   puzzle = dealt(each(1..=last_level), each(0..2))

@@ -32,6 +32,19 @@ test "the options choose the level and the puzzle" {
   expect screen.frame(0).text() == expected.text()
 }
 
+test "without a seed, two runs deal different puzzles" {
+  run_as_written()
+  Env.arguments = ["--level", "4"]
+  var outputs = Set<List<u8>>()
+  for _ in 0..2 {
+    Stdin.after(1s, "q")
+    expect main() == 0
+    outputs.add(replace(edit Stdout.out, []))
+  }
+
+  expect outputs.size == 2
+}
+
 test "keys that are typed before the first frame aren't lost" {
   run_as_written()
   Stdin.after(0s, "++")
