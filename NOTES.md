@@ -2,7 +2,14 @@
 
 ## Open questions about the spec
 - Does a necklace that's flipped over count as the target? The spec names only a turned copy, so a
-  mirror image doesn't win, and rules are read clockwise only.
+  mirror image doesn't win, and rules are read clockwise only. If it did, about one puzzle in
+  seventeen would have a lower par.
+- Should the screen say that it's working on a hint? Far from the target, in a rare puzzle of level
+  10, it stands still for a few seconds. Searching in the background would keep the keys alive.
+- Should the result list every rule that she used? It has one line, which holds about 30 moves in
+  the smallest window. A second line would take a row from the necklaces.
+- Must the three opening moves lead to different necklaces? They needn't, so about one puzzle in 200
+  at levels 1 to 4 has a forced first move. Requiring it would change some seeds' puzzles.
 
 ## What must always hold
 1. Every puzzle that I'm dealt can be solved, and no move of mine can make it unsolvable.
@@ -26,5 +33,7 @@
 - After a win she can undo or restart, but can't swap. Any win opens the next level, even one that's
   over par, and level 10 repeats with new puzzles.
 - n, + and - drop the current puzzle without asking. Nothing is saved between runs.
+- Any key closes the help, and does nothing else in the game, so q there doesn't quit. Ctrl-C does.
+- Letter keys are lower case only, so they do nothing with Caps Lock on.
 - While the window is too small to show the game, its keys are ignored, except for quitting.
 - The result's list of the rules that she used is cut short if it doesn't fit on its line.

@@ -45,9 +45,12 @@ These hold for any rules, necklaces and length limit.
   the same puzzle's start, with no moves.
 - Moving the cursor, picking a rule, taking a hint, and opening or closing the help leave your
   puzzle, necklace and moves alone. The cursor is always on a bead.
+- Until you've won, you can select any move. The cursor and the choice of rule each step one place
+  either way round their loop, and any rule can be picked by its number.
 - The places that are worked out for the dots and Tab are exactly those where the rule can be played.
 - A hint adds one to your count of hints, unless you've had one since a move was last made or taken
-  back. Only a new puzzle clears the count, so restarting doesn't.
+  back. Only a new puzzle clears the count, so restarting doesn't. Of the actions, only asking for
+  a puzzle, or for a hint that's counted, searches for a route.
 - Asking for a new puzzle goes up a level after any win, even one over par, as far as level 10.
   Without a win it keeps the level.
 
@@ -74,11 +77,14 @@ and `require` lines that the compiler couldn't prove are checked at run time.
   - The hint line and the result are right after detours. Their distances come from the proved
     search, which is run on the rules and necklaces that the screen shows.
   - At levels 1 to 5, a player who has only the screen and the model makes par.
-- The keys, where they take the cursor, and that they're ignored in a window that's too small.
+- Which key gives which action, where Tab takes the cursor, that any key closes the help, and that
+  keys are ignored in a window that's too small.
 - That each dot and arrow is nearest to its own bead, the colors, and the spin after a win.
 - The numbers in the table of levels, and that a seed repeats its puzzles.
-- That dealing and searching finish. At level 10, the slowest of 1,500 deals, and of as many hints
-  after long detours, each took under half a second.
+- That dealing and searching finish. Nothing bounds their time, and the screen waits for them. At
+  level 10, the slowest of 8,000 deals took 0.6 s. In all but two of those puzzles, hints after long
+  random detours took under a second. In the worst, a hint took 1 s at 30 moves from the target, and
+  5 s at 80.
 
 The tests also compare moves, par and hints with the model, and test/run.stet solves a level 10
 puzzle in the built program.
