@@ -1,15 +1,8 @@
 # Notes
 
 ## Open questions about the spec
-- Does a necklace that's flipped over count as the target? The spec names only a turned copy, so a
-  mirror image doesn't win, and rules are read clockwise only. If it did, about one puzzle in
-  seventeen would have a lower par.
-- Should the screen say that it's working on a hint? Far from the target, in a rare puzzle of level
-  10, it stands still for a few seconds. Searching in the background would keep the keys alive.
-- Should the result list every rule that she used? It has one line, which holds about 30 moves in
-  the smallest window. A second line would take a row from the necklaces.
-- Must the three opening moves lead to different necklaces? They needn't, so about one puzzle in 200
-  at levels 1 to 4 has a forced first move. Requiring it would change some seeds' puzzles.
+- Should `--save` make FILE's folder if it's missing? It doesn't, since that may be a typo or a disk
+  that isn't mounted. The game plays on with "Not saved" until the folder is there.
 
 ## What must always hold
 1. Every puzzle that I'm dealt can be solved, and no move of mine can make it unsolvable.
@@ -21,19 +14,39 @@
    past the length limit.
 6. The necklace that I get is the one that the preview showed.
 7. Undo is free: it gives me back the necklace that I had, and the move that I spent.
+8. Quitting and coming back, or visiting another level, changes nothing in a puzzle that I haven't
+   won, or in my record.
+9. No puzzle counts twice, and none is perfect if I took a hint in it before making par.
+10. However the game is stopped, my save still opens, and a saved puzzle keeps every rule that a new
+    one does.
 
 ## Other rules that a player would notice
+- A flipped necklace doesn't win, and rules are read clockwise only.
 - The two sides of a rule begin with different beads, so she never has to choose a direction.
 - A dealt necklace has at least four beads and two colors. There are at least three opening moves,
-  and some shortest solution uses two or more rules, and leaves out at most one.
+  and some shortest solution uses two or more rules, and leaves out at most one. The opening moves
+  needn't lead to different necklaces.
 - Making a swap and then swapping back costs two moves. Only undo and restart give moves back.
 - A hint costs no move, but the result says how many she took. Asking again before the necklace
   changes doesn't count, and restarting doesn't clear the count.
-- A hint says so when par is out of reach without undoing.
+- A hint says so when par is out of reach without undoing. The screen gives no notice of a slow one.
 - After a win she can undo or restart, but can't swap. Any win opens the next level, even one that's
   over par, and level 10 repeats with new puzzles.
-- n, + and - drop the current puzzle without asking. Nothing is saved between runs.
-- Any key closes the help, and does nothing else in the game, so q there doesn't quit. Ctrl-C does.
+- Each level keeps one puzzle, with its moves and hints, but not the cursor. Leaving a level while
+  its puzzle stands won finishes that puzzle. + at level 10, - at level 1 and `--level` with the
+  level that she's on don't leave it.
+- n asks first if she has ever made a swap or taken a hint in the puzzle, and has never won it. Only
+  a second n gives it up. Any other key, even q or Ctrl-Z, only keeps it. Ctrl-C quits.
+- A puzzle counts once, by its best win, from the moment of that win, and one that she has ever won
+  is never given up. The result describes the win on the screen, which may not be her best.
+- Any key closes the help or the record, and does nothing else in the game, so q there doesn't quit.
+  Ctrl-C does.
+- Every change is saved, and so is a puzzle that has only been dealt. After a failure, saving is
+  tried again at each change, and once more as the game ends.
+- A save is refused if it's in use, can't be read, or holds what play couldn't have produced. That
+  includes an empty file, and a count of over a trillion.
+- If the save's folder can't be written at the start, or there's no home folder, the game starts
+  with "Not saved". It never overwrites what another game has saved in the meantime.
 - Letter keys are lower case only, so they do nothing with Caps Lock on.
 - While the window is too small to show the game, its keys are ignored, except for quitting.
 - The result's list of the rules that she used is cut short if it doesn't fit on its line.
