@@ -1,7 +1,8 @@
 // What the player has selected, and what she can do. This module knows nothing about keys or the
 // screen.
 import random { Rng }
-import ./game { Game, Hint }
+import ./attempt { Attempt }
+import ./game { Game }
 import ./levels { Level }
 import ./necklace
 import ./puzzle { Puzzle }
@@ -27,21 +28,17 @@ pub type Action =
   | help
 
 pub type App {
-  pub readonly game: Game,
+  pub readonly attempt: Attempt,
   pub readonly level: Level,
   // The cursor and the chosen rule. This is the move that's previewed and applied.
   pub readonly selected: Move = Move { rule: 0, at: 0 },
-  // It's forgotten as soon as the necklace changes.
-  pub readonly hint: Hint? = none,
-  pub readonly hints_used: Size = 0,
   pub readonly is_help_open: Bool = false,
   // After a win, how far her necklace has spun toward the target's position.
   spin_step: Size = 0,
   rng: Rng,
 }
-  claim if @hint is some(hint) { @game.is_right(hint) }
-  claim @selected.at < @game.beads.size
-  claim @selected.rule < @game.puzzle.rules.list.size or @game.puzzle.rules.list.is_empty()
+  claim @selected.at < @game().beads.size
+  claim @selected.rule < @game().puzzle.rules.list.size or @game().puzzle.rules.list.is_empty()
 
 // The actions that may drop the puzzle for a new one.
 spec fn deals(action: Action) -> Bool { action is :next_puzzle | :harder | :easier }
@@ -52,8 +49,8 @@ spec fn follows(a: Int, b: Int, size: Int) -> Bool { b == a + 1 or (b == 0 and a
 // What a step of the cursor, or a choice of rule, leaves selected.
 spec fn is_steered(action: Action, before: App, now: Move) -> Bool {
   was = before.selected
-  bead_count = before.game.beads.size
-  rule_count = before.game.puzzle.rules.list.size
+  bead_count = before.game().beads.size
+  rule_count = before.game().puzzle.rules.list.size
   match action {
     :clockwise => now.rule == was.rule and follows(was.at, now.at, bead_count)
     :counterclockwise => now.rule == was.rule and follows(now.at, was.at, bead_count)
@@ -66,10 +63,10 @@ spec fn is_steered(action: Action, before: App, now: Move) -> Bool {
 
 // The puzzle is one for this level, and nothing has been played or asked for.
 spec fn App.is_fresh(self) -> Bool {
-  levels.suits(@level, @game.puzzle)
-    and @game.moves.is_empty()
-    and @hint is none
-    and @hints_used == 0
+  levels.suits(@level, @game().puzzle)
+    and @game().moves.is_empty()
+    and @attempt.hint is none
+    and @attempt.hints_used == 0
 }
 
 pub fn App.new(level: Level, take rng: Rng) -> App {
@@ -80,62 +77,67 @@ pub fn App.new(level: Level, take rng: Rng) -> App {
 }
 
 pub fn App.with_puzzle(take puzzle: Puzzle, level: Level, take rng: Rng) -> App {
-  App { game: Game.new(puzzle), level, rng }
+  App { attempt: Attempt.new(puzzle), level, rng }
 }
+
+pub fn App.game(self) -> read Game { @attempt.game }
 
 pub fn App.act(edit self, action: Action) {
   // She gets the necklace that was previewed.
-  claim if action is :apply and not (old @game).is_won() {
-    @game.beads == ((old @game).preview(old @selected) else old @game.beads)
+  claim if action is :apply and not (old self).game().is_won() {
+    @game().beads == ((old self).game().preview(old @selected) else (old self).game().beads)
   }
 
   claim if action is :apply
-      and not (old @game).is_won()
-      and (old @game).preview(old @selected) is not none {
-    @game.moves == old @game.moves + [old @selected]
+      and not (old self).game().is_won()
+      and (old self).game().preview(old @selected) is not none {
+    @game().moves == (old self).game().moves + [old @selected]
   }
 
-  claim if action is :undo { @game == (old @game).undone() }
+  claim if action is :undo { @game() == (old self).game().undone() }
   claim if action is :restart {
-    @game.puzzle == old @game.puzzle
-      and @game.beads == @game.puzzle.start
-      and @game.moves.is_empty()
+    @game().puzzle == (old self).game().puzzle
+      and @game().beads == @game().puzzle.start
+      and @game().moves.is_empty()
   }
 
-  claim if action is :hint and not (old @game).is_won() {
-    @game == old @game and @hint is some(hint) and @selected == hint.move
+  claim if action is :hint and not (old self).game().is_won() {
+    @game() == (old self).game() and @attempt.hint is some(hint) and @selected == hint.move
   }
 
   // Nothing else touches the game, and nor does a swap that can't be played or comes after a win.
-  claim if action is not :apply | :undo | :restart and not deals(action) { @game == old @game }
+  claim if action is not :apply | :undo | :restart and not deals(action) {
+    @game() == (old self).game()
+  }
+
   claim if action is :apply
-      and ((old @game).is_won() or (old @game).preview(old @selected) is none) {
+      and ((old self).game().is_won() or (old self).game().preview(old @selected) is none) {
     identical(self, old self)
   }
 
   // She can select any move: the cursor steps through every bead, and each rule can be picked.
-  claim if not (old @game).is_won() { is_steered(action, old self, @selected) }
+  claim if not (old self).game().is_won() { is_steered(action, old self, @selected) }
 
   claim if action is :help { @is_help_open and @selected == old @selected }
 
   // A hint counts when there's none for this necklace yet, and only a new puzzle clears the count.
   claim if not deals(action) {
-    is_new_hint = action is :hint and not (old @game).is_won() and old @hint is none
-    @hints_used == old @hints_used + if is_new_hint { 1 } else { 0 }
+    is_new_hint = action is :hint and not (old self).game().is_won() and old @attempt.hint is none
+    @attempt.hints_used == old @attempt.hints_used + if is_new_hint { 1 } else { 0 }
   }
 
   claim if not deals(action) and action is not :hint {
-    @hint == if @game.moves == old @game.moves { old @hint } else { none }
+    @attempt.hint == if @game().moves == (old self).game().moves { old @attempt.hint } else { none }
   }
 
   // The screen is frozen during a search, so only a new puzzle or a new hint may start one.
-  claim if not deals(action) and @hints_used == old @hints_used {
+  claim if not deals(action) and @attempt.hints_used == old @attempt.hints_used {
     search.shortest_route never called
   }
 
   // Any win opens the next level, whatever it took.
   claim @level == match action {
-    :next_puzzle if (old @game).is_won() => min(old @level + 1, 10)
+    :next_puzzle if (old self).game().is_won() => min(old @level + 1, 10)
     :harder => min(old @level + 1, 10)
     :easier => max(old @level - 1, 1)
     else => old @level
@@ -147,8 +149,8 @@ pub fn App.act(edit self, action: Action) {
   match action {
     :help => @is_help_open = true
     :undo => @undo()
-    :restart => while not @game.moves.is_empty() { @undo() }
-    :next_puzzle => if @game.is_won() and @level < levels.last_level {
+    :restart => while not @game().moves.is_empty() { @undo() }
+    :next_puzzle => if @game().is_won() and @level < levels.last_level {
       @deal(@level + 1)
     } else {
       @deal(@level)
@@ -157,15 +159,15 @@ pub fn App.act(edit self, action: Action) {
     :easier => if @level > 1 { @deal(@level - 1) }
 
     // The rest are ignored after a win, so that a stray key can't spoil it.
-    _ if @game.is_won() => {}
-    :clockwise => @selected.at = (@selected.at + 1) % @game.beads.size
-    :counterclockwise => @selected.at = (@selected.at - 1).floor_mod(@game.beads.size)
+    _ if @game().is_won() => {}
+    :clockwise => @selected.at = (@selected.at + 1) % @game().beads.size
+    :counterclockwise => @selected.at = (@selected.at - 1).floor_mod(@game().beads.size)
     :next_rule => @selected.rule = (@selected.rule + 1) % @rule_count()
     :previous_rule => @selected.rule = (@selected.rule - 1).floor_mod(@rule_count())
     :pick_rule(rule) => if rule < @rule_count() { @selected.rule = rule }
     :next_fit => @go_to_next_fit()
     :apply => @apply()
-    :hint => @ask_for_hint()
+    :hint => @selected = @attempt.take_hint()
   }
 }
 
@@ -175,7 +177,7 @@ pub fn App.close_help(edit self) {
   @is_help_open = false
 }
 
-pub fn App.is_spinning(self) -> Bool { @game.is_won() and @spin_step < spin_steps }
+pub fn App.is_spinning(self) -> Bool { @game().is_won() and @spin_step < spin_steps }
 
 pub fn App.advance_spin(edit self) {
   claim identical(self, App { ..old self, spin_step: @spin_step })
@@ -186,10 +188,10 @@ pub fn App.advance_spin(edit self) {
 // Returns how many beads clockwise to draw her necklace from its usual position. After a win, it
 // spins the short way round until it lines up with the target.
 pub fn App.spin(self) -> F64 {
-  target = @game.puzzle.target
+  target = @game().puzzle.target
   var ways = List<Int>()
   for places in 0..target.size {
-    if necklace.turned(target, places) == @game.beads {
+    if necklace.turned(target, places) == @game().beads {
       ways.extend([places, places - target.size])
     }
   }
@@ -201,14 +203,14 @@ pub fn App.spin(self) -> F64 {
 // Returns each place where the chosen rule can be played, clockwise from the clasp.
 pub fn App.places_that_fit(self) -> List<Size> {
   claim every at: Size {
-    result.has(at) == @game.puzzle.rules.allows(@game.beads, Move { rule: @selected.rule, at })
+    result.has(at) == @game().puzzle.rules.allows(@game().beads, Move { rule: @selected.rule, at })
   }
 
-  legal = @game.puzzle.rules.legal_moves(@game.beads)
+  legal = @game().puzzle.rules.legal_moves(@game().beads)
   legal.filter(move => move.rule == @selected.rule).map(move => move.at)
 }
 
-fn App.rule_count(self) -> Size { @game.puzzle.rules.list.size }
+fn App.rule_count(self) -> Size { @game().puzzle.rules.list.size }
 
 fn App.deal(edit self, level: Level) { self = App.new(level, @rng) }
 
@@ -218,23 +220,11 @@ fn App.go_to_next_fit(edit self) {
 }
 
 fn App.apply(edit self) {
-  if not @game.play(@selected) { return }
-  @selected.at = @selected.landing(@game.beads)
-  @hint = none
+  if not @attempt.play(@selected) { return }
+  @selected.at = @selected.landing(@game().beads)
 }
 
 fn App.undo(edit self) {
-  @selected = @game.undo() else return
+  @selected = @attempt.undo() else return
   @spin_step = 0
-  @hint = none
-}
-
-// Asking again about the same necklace selects the same hint, and isn't counted.
-fn App.ask_for_hint(edit self) {
-  if @hint is none {
-    @hint = @game.hint()
-    @hints_used += 1
-  }
-
-  @selected = @hint?.move else panic("a game that isn't won has a hint")
 }

@@ -30,56 +30,61 @@ test "the cursor jumps to each place that the rule fits, and stays if there's no
 
 test "the cursor stays on the new beads, and undo puts it back" {
   app = after([:counterclockwise, :apply])
-  expect app.game.beads == beads("GPG") and app.selected.at == 2
+  expect app.game().beads == beads("GPG") and app.selected.at == 2
   expect after([:counterclockwise, :apply, :next_rule, :undo]).selected == Move { rule: 0, at: 3 }
 }
 
 test "a hint selects its move, counts once, and goes when the necklace changes" {
   app = after([:hint, :clockwise, :hint])
-  expect app.selected == Move { rule: 0, at: 3 } and app.hints_used == 1 and app.hint is not none
-  expect after([:hint, :apply]).hint is none and after([:hint, :apply, :hint, :undo]).hint is none
+  expect app.selected == Move { rule: 0, at: 3 }
+    and app.attempt.hints_used == 1
+    and app.attempt.hint is not none
+  expect after([:hint, :apply]).attempt.hint is none
+    and after([:hint, :apply, :hint, :undo]).attempt.hint is none
 }
 
 // A search for each of these would run far past the test's time limit.
 test "holding the hint key doesn't freeze the game" {
   var app = App.new(10, random.new(3))
   app.act(:hint)
-  first = copy app.hint
+  first = copy app.attempt.hint
   for _ in 0..20_000 { app.act(:hint) }
-  expect app.hint == first and app.selected == first?.move and app.hints_used == 1
+  expect app.attempt.hint == first and app.selected == first?.move and app.attempt.hints_used == 1
 }
 
 test "undo and restart don't clear the count of hints" {
   back = each(Action.undo, :restart)
-  expect after([:hint, :apply, back]).hints_used == 1
-  expect after([:hint, :apply, back, :hint]).hints_used == 2
-  expect after([:hint, back, :hint]).hints_used == 1  // The necklace hasn't changed.
+  expect after([:hint, :apply, back]).attempt.hints_used == 1
+  expect after([:hint, :apply, back, :hint]).attempt.hints_used == 2
+  expect after([:hint, back, :hint]).attempt.hints_used == 1  // The necklace hasn't changed.
 }
 
 test "a win can be undone or restarted, but not played on" {
-  expect after(win).game.is_won() and after(win + [:apply, :hint, :clockwise]).game.moves.size == 2
-  expect after(win + [:undo]).game.moves.size == 1
-  expect after(win + [:restart]).game == after([]).game
+  expect after(win).game().is_won()
+    and after(win + [:apply, :hint, :clockwise]).game().moves.size == 2
+  expect after(win + [:undo]).game().moves.size == 1
+  expect after(win + [:restart]).game() == after([]).game()
 }
 
 test "the next puzzle is a level up only after a win" {
-  expect after(win + [:next_puzzle]).level == 2 and after(win + [:next_puzzle]).hints_used == 0
-  expect after([:next_puzzle]).level == 1 and after([:next_puzzle]).game != after([]).game
-  expect after([:next_puzzle, :next_puzzle]).game != after([:next_puzzle]).game
+  expect after(win + [:next_puzzle]).level == 2
+    and after(win + [:next_puzzle]).attempt.hints_used == 0
+  expect after([:next_puzzle]).level == 1 and after([:next_puzzle]).game() != after([]).game()
+  expect after([:next_puzzle, :next_puzzle]).game() != after([:next_puzzle]).game()
   expect after(win + [:next_puzzle], level: 10).level == 10
 }
 
 test "a win that's over par opens the next level too" {
   won: List<Action> = [:clockwise, :apply, :apply] + win
-  expect after(won).game.is_won() and after(won).game.moves.size == 4
+  expect after(won).game().is_won() and after(won).game().moves.size == 4
   expect after(won + [:next_puzzle]).level == 2
   expect after(won + [each(Action.undo, :restart), :next_puzzle]).level == 1
 }
 
 test "the level can be changed by hand, as far as the first and the last" {
   expect after([:harder]).level == 2 and after([:harder, :easier]).level == 1
-  expect after([:easier]).game == after([]).game
-  expect after([:harder], level: 10).game == after([]).game
+  expect after([:easier]).game() == after([]).game()
+  expect after([:harder], level: 10).game() == after([]).game()
 }
 
 test "the seed decides the later puzzles too" {
@@ -87,7 +92,7 @@ test "the seed decides the later puzzles too" {
   games = [7, 7, 8].map(seed => {
     var app = App.new(3, random.new(seed))
     app.act(action)
-    app.game
+    copy app.game()
   })
 
   expect games[0] == games[1] and games[0] != games[2]
@@ -97,7 +102,7 @@ test "the selection is always a real bead and rule" (seed: u64, actions: List<Ac
   var app = App.new(1, random.new(seed))
   for action in actions {
     app.act(action)
-    expect app.selected.at < app.game.beads.size and app.selected.rule < app.rule_count()
+    expect app.selected.at < app.game().beads.size and app.selected.rule < app.rule_count()
   }
 }
 

@@ -1,4 +1,4 @@
-// One attempt at a puzzle: the moves so far, and the necklace that they've made.
+// The moves so far in a puzzle, and the necklace that they've made.
 part proofs/game
 
 import ./necklace { Beads, is_turn }

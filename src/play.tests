@@ -37,11 +37,13 @@ const detour_keys = "adws12345\t\t\t\t\r\r\r\r\r  hhhuur"
 fn random_key(edit rng: Rng) -> Text { "{Char(detour_keys[rng.below(detour_keys.size)])}" }
 
 fn expect_the_game(seen: Screen, app: App) {
-  puzzle = app.game.puzzle
-  expect seen.level == app.level and seen.moves == app.game.moves.size and seen.par == puzzle.par()
+  puzzle = app.game().puzzle
+  expect seen.level == app.level
+    and seen.moves == app.game().moves.size
+    and seen.par == puzzle.par()
   expect seen.world() == world_of(puzzle.rules) and seen.chosen() == app.selected.rule
-  expect seen.yours.beads == letters(app.game.beads) and seen.bead_count == app.game.beads.size
-  expect seen.yours.arrow == if app.game.is_won() { none } else { app.selected.at }
+  expect seen.yours.beads == letters(app.game().beads) and seen.bead_count == app.game().beads.size
+  expect seen.yours.arrow == if app.game().is_won() { none } else { app.selected.at }
   expect seen.target
     == screen.Ring { beads: letters(puzzle.target), arrow: none, bracketed: [], dots: [] }
 }

@@ -55,7 +55,7 @@ fn board(app: App, columns: Size) {
     rule_list(app)
   })
 
-  if app.game.is_won() { result_panel(app) } else { preview(app) }
+  if app.game().is_won() { result_panel(app) } else { preview(app) }
   ui.label(" {advice(app)}", style: strong)
   key_line(app)
 }
@@ -65,31 +65,31 @@ fn score_line(app: App) {
     ui.label("Necklace Swap", style: strong)
     ui.label("Level {app.level}")
     ui.spacer()
-    ui.label("Moves {app.game.moves.size}", style: strong)
-    ui.label("Par {app.game.puzzle.par()}", style: strong)
+    ui.label("Moves {app.game().moves.size}", style: strong)
+    ui.label("Par {app.game().puzzle.par()}", style: strong)
   })
 }
 
 // The two panels are the same size, so that their beads are too.
 fn necklaces(app: App, width: Size) {
-  max_beads = app.game.puzzle.rules.max_beads
-  border = if app.game.is_won() { good } else { Style {} }
-  title = "Yours: {app.game.beads.size}/{max_beads} beads"
+  max_beads = app.game().puzzle.rules.max_beads
+  border = if app.game().is_won() { good } else { Style {} }
+  title = "Yours: {app.game().beads.size}/{max_beads} beads"
   ui.panel(title, width: :fixed(width), border_style: border, () => {
     ui.canvas(
-      (edit frame) => ring.draw(edit frame, app.game.beads, max_beads, marks(app), app.spin())
+      (edit frame) => ring.draw(edit frame, app.game().beads, max_beads, marks(app), app.spin())
     )
   })
 
   ui.panel("Target", width: :fixed(width), border_style: border, () => {
-    ui.canvas((edit frame) => ring.draw(edit frame, app.game.puzzle.target, max_beads))
+    ui.canvas((edit frame) => ring.draw(edit frame, app.game().puzzle.target, max_beads))
   })
 }
 
 // The brackets are on the beads that would be swapped, or else just on the one at the cursor.
 fn marks(app: App) -> ring.Marks {
-  if app.game.is_won() { return ring.Marks {} }
-  swap = app.game.puzzle.rules.matching_swap(app.game.beads, app.selected)
+  if app.game().is_won() { return ring.Marks {} }
+  swap = app.game().puzzle.rules.matching_swap(app.game().beads, app.selected)
   ring.Marks {
     cursor: app.selected.at,
     bracketed: swap?.from.size else 1,
@@ -100,16 +100,16 @@ fn marks(app: App) -> ring.Marks {
 // A tick marks each rule that can be played at the cursor.
 fn rule_list(app: App) {
   ui.panel("Rules", width: :fill, gap: 1, padding: (0, 1), () => {
-    for index, rule in app.game.puzzle.rules.list {
+    for index, rule in app.game().puzzle.rules.list {
       is_chosen = index == app.selected.rule
-      fits = app.game.preview(Move { rule: index, at: app.selected.at }) is not none
+      fits = app.game().preview(Move { rule: index, at: app.selected.at }) is not none
       number = if is_chosen { "▸{index + 1} " } else { " {index + 1} " }
       line(
         [Run { text: number, style: if is_chosen { strong } else { muted } }]
           + padded(rule.left, 3)
           + [Run { text: " ↔ " }]
           + padded(rule.right, 2)
-          + [Run { text: if fits and not app.game.is_won() { " ✓" } else { "" }, style: good }]
+          + [Run { text: if fits and not app.game().is_won() { " ✓" } else { "" }, style: good }]
       )
     }
   })
@@ -118,17 +118,17 @@ fn rule_list(app: App) {
 // Both necklaces are read from the cursor, so that the beads which don't change line up.
 fn preview(app: App) {
   ui.panel("Preview", height: :fixed(4), padding: (1, 0), () => {
-    rules = app.game.puzzle.rules
+    rules = app.game().puzzle.rules
     move = app.selected
-    swap = rules.matching_swap(app.game.beads, move)
+    swap = rules.matching_swap(app.game().beads, move)
       else return ui.label("Rule {move.rule + 1} doesn't match at this bead.", style: muted)
 
-    after = app.game.preview(move)
+    after = app.game().preview(move)
       else return ui.label("No room: a necklace can't have more than {rules.max_beads} beads.")
 
     width = max(swap.from.size, swap.to.size)
-    is_target = necklace.is_same_loop(after, app.game.puzzle.target)
-    line(preview_row("Now  ", necklace.turned(app.game.beads, move.at), swap.from.size, width))
+    is_target = necklace.is_same_loop(after, app.game().puzzle.target)
+    line(preview_row("Now  ", necklace.turned(app.game().beads, move.at), swap.from.size, width))
     line(
       preview_row("After", necklace.turned(after, move.landing(after)), swap.to.size, width)
         + [Run { text: if is_target { "  That's the target!" } else { "" }, style: good }]
@@ -145,9 +145,10 @@ fn preview_row(title: Str, beads: [Bead], swapped: Size, width: Size) -> List<Ru
 }
 
 fn result_panel(app: App) {
-  moves = app.game.moves.size
-  over = moves - app.game.puzzle.par()
-  help = if app.hints_used > 0 { ", with {app.hints_used.with_noun("hint", "hints")}" } else { "" }
+  moves = app.game().moves.size
+  over = moves - app.game().puzzle.par()
+  hints = app.attempt.hints_used
+  help = if hints > 0 { ", with {hints.with_noun("hint", "hints")}" } else { "" }
   verdict = if over == 0 {
     "That's par: there's no shorter way!"
   } else {
@@ -156,12 +157,13 @@ fn result_panel(app: App) {
 
   ui.panel("Result", height: :fixed(4), padding: (1, 0), border_style: good, () => {
     ui.label("Solved in {moves} moves{help}. {verdict}", style: good)
-    ui.label("Your rules: {app.game.moves.map(move => "{move.rule + 1}").join(" ")}", style: muted)
+    numbers = app.game().moves.map(move => "{move.rule + 1}")
+    ui.label("Your rules: {numbers.join(" ")}", style: muted)
   })
 }
 
 fn advice(app: App) -> Text {
-  if app.game.is_won() {
+  if app.game().is_won() {
     if app.level == levels.last_level {
       return "That was the last level. Press n for another like it."
     }
@@ -169,14 +171,14 @@ fn advice(app: App) -> Text {
     return "Press n for level {app.level + 1}."
   }
 
-  if app.hint is some(hint) and hint.move == app.selected {
-    is_on_par = app.game.moves.size + hint.moves_left == app.game.puzzle.par()
+  if app.attempt.hint is some(hint) and hint.move == app.selected {
+    is_on_par = app.game().moves.size + hint.moves_left == app.game().puzzle.par()
     outlook = if is_on_par { "You can still make par." } else { "To make par, undo instead." }
     left = hint.moves_left.with_noun("move", "moves")
     return "Hint: use rule {hint.move.rule + 1} here, with {left} to go. {outlook}"
   }
 
-  if app.game.preview(app.selected) is not none { return "Press Enter to make this swap." }
+  if app.game().preview(app.selected) is not none { return "Press Enter to make this swap." }
   rule = app.selected.rule + 1
   if app.places_that_fit().is_empty() {
     return "Rule {rule} doesn't fit anywhere now. Try another."
@@ -186,7 +188,7 @@ fn advice(app: App) -> Text {
 }
 
 fn key_line(app: App) {
-  shortcuts: List<(Str, Str)> = if app.game.is_won() {
+  shortcuts: List<(Str, Str)> = if app.game().is_won() {
     [("n", "next puzzle"), ("u", "undo"), ("r", "restart"), ("q", "quit")]
   } else {
     [
