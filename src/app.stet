@@ -10,6 +10,7 @@ import ./rules { Move }
 import ./search
 
 const spin_steps = 20
+const first_move = Move { rule: 0, at: 0 }
 
 pub type Action =
   | clockwise
@@ -30,8 +31,10 @@ pub type Action =
 pub type App {
   pub readonly attempt: Attempt,
   pub readonly level: Level,
+  // The puzzles that she has set aside at other levels.
+  waiting: Map<Level, Attempt> = Map(),
   // The cursor and the chosen rule. This is the move that's previewed and applied.
-  pub readonly selected: Move = Move { rule: 0, at: 0 },
+  pub readonly selected: Move = first_move,
   pub readonly is_help_open: Bool = false,
   // After a win, how far her necklace has spun toward the target's position.
   spin_step: Size = 0,
@@ -39,8 +42,10 @@ pub type App {
 }
   claim @selected.at < @game().beads.size
   claim @selected.rule < @game().puzzle.rules.list.size or @game().puzzle.rules.list.is_empty()
+  claim not @waiting.has(@level)
+  claim every _, aside in @waiting { not aside.game.is_won() }
 
-// The actions that may drop the puzzle for a new one.
+// The actions that may leave the puzzle for another.
 spec fn deals(action: Action) -> Bool { action is :next_puzzle | :harder | :easier }
 
 // `b` comes just after `a`, in a loop of this size.
@@ -81,6 +86,24 @@ pub fn App.with_puzzle(take puzzle: Puzzle, level: Level, take rng: Rng) -> App 
 }
 
 pub fn App.game(self) -> read Game { @attempt.game }
+
+// Returns the puzzle that a level has in progress, whether it's on the screen or set aside.
+pub fn App.attempt_at(self, level: Level) -> read Attempt? {
+  if level == @level { @attempt } else { @waiting.get(level) }
+}
+
+// Her puzzle is set aside unless it's won, and the other levels keep theirs. The level that she
+// has come to deals one only if it had none.
+spec fn App.has_come_from(self, before: App) -> Bool {
+  (before.attempt_at(@level) is not none or @is_fresh()) and every level: Level {
+    if level == before.level and before.game().is_won() {
+      @attempt_at(level) is none
+    } else {
+      @attempt_at(level) == before.attempt_at(level)
+        or (level == @level and before.attempt_at(level) is none)
+    }
+  }
+}
 
 pub fn App.act(edit self, action: Action) {
   // She gets the necklace that was previewed.
@@ -143,7 +166,8 @@ pub fn App.act(edit self, action: Action) {
     else => old @level
   }
 
-  claim if action is :next_puzzle or @level != old @level { @is_fresh() }
+  claim if @level != old @level { @has_come_from(old self) } else { @waiting == old @waiting }
+  claim if action is :next_puzzle and @level == old @level { @is_fresh() }
   claim if action is :harder | :easier and @level == old @level { identical(self, old self) }
 
   match action {
@@ -151,12 +175,12 @@ pub fn App.act(edit self, action: Action) {
     :undo => @undo()
     :restart => while not @game().moves.is_empty() { @undo() }
     :next_puzzle => if @game().is_won() and @level < levels.last_level {
-      @deal(@level + 1)
+      @go_to(@level + 1)
     } else {
-      @deal(@level)
+      @deal()
     }
-    :harder => if @level < levels.last_level { @deal(@level + 1) }
-    :easier => if @level > 1 { @deal(@level - 1) }
+    :harder => if @level < levels.last_level { @go_to(@level + 1) }
+    :easier => if @level > 1 { @go_to(@level - 1) }
 
     // The rest are ignored after a win, so that a stray key can't spoil it.
     _ if @game().is_won() => {}
@@ -169,6 +193,17 @@ pub fn App.act(edit self, action: Action) {
     :apply => @apply()
     :hint => @selected = @attempt.take_hint()
   }
+}
+
+pub fn App.go_to(edit self, level: Level) {
+  claim @level == level
+  claim if level == old @level { identical(self, old self) } else { @has_come_from(old self) }
+
+  if level == @level { return }
+  next = @waiting.swap_remove(level) else Attempt.new(levels.deal(level, edit @rng))
+  if not @game().is_won() { @waiting[@level] = @attempt }
+  @level = level
+  (@attempt, @selected, @spin_step) = (next, first_move, 0)
 }
 
 pub fn App.close_help(edit self) {
@@ -212,7 +247,10 @@ pub fn App.places_that_fit(self) -> List<Size> {
 
 fn App.rule_count(self) -> Size { @game().puzzle.rules.list.size }
 
-fn App.deal(edit self, level: Level) { self = App.new(level, @rng) }
+fn App.deal(edit self) {
+  next = Attempt.new(levels.deal(@level, edit @rng))
+  (@attempt, @selected, @spin_step) = (next, first_move, 0)
+}
 
 fn App.go_to_next_fit(edit self) {
   places = @places_that_fit()

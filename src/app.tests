@@ -87,6 +87,31 @@ test "the level can be changed by hand, as far as the first and the last" {
   expect after([:harder], level: 10).game() == after([]).game()
 }
 
+test "a puzzle that's set aside comes back with its moves and its hint" {
+  played: List<Action> = [:hint, :apply, :hint]
+  back = played + [:harder, :hint, :apply, :easier]
+  expect after(back).attempt == after(played).attempt
+  expect after(back + [:hint]).attempt.hints_used == 2
+  expect after(back + [:undo]).game() == after([]).game()
+  expect after(back + [:harder]).game().moves.size == 1
+}
+
+test "leaving a win finishes its puzzle, unless the win was undone" {
+  expect after(win + [:undo, :harder, :easier]).attempt == after(win + [:undo]).attempt
+  back = after(win + [each(Action.harder, :next_puzzle), :easier])
+  expect back.level == 1 and back.game().puzzle != after([]).game().puzzle
+  expect back.game().moves.is_empty() and back.attempt.hints_used == 0
+}
+
+test "a win stays on the screen if there's no level to go to" {
+  expect after(win + [:easier]).game().is_won() and after(win + [:harder], 10).game().is_won()
+}
+
+test "the next puzzle after a win is the one that's waiting" {
+  aside: List<Action> = [:harder, :hint, :apply]
+  expect after(aside + [:easier] + win + [:next_puzzle]).attempt == after(aside).attempt
+}
+
 test "the seed decides the later puzzles too" {
   action = each(Action.next_puzzle, :harder, :easier)
   games = [7, 7, 8].map(seed => {

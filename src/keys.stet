@@ -11,7 +11,7 @@ pub const descriptions: List<(Text, Text)> = [
   ("r", "restart this puzzle"),
   ("h", "hint"),
   ("n", "new puzzle, or the next level after a win"),
-  ("+ -", "harder or easier puzzle"),
+  ("+ -", "harder or easier level, keeping this puzzle"),
   ("q", "quit"),
 ]
 
