@@ -213,7 +213,8 @@ fn Notes.expect_the_result(self, seen: Screen) {
 
   over = seen.moves - seen.par
   verdict = if over > 0 { "That's {over} over par." } else { "That's par: there's no shorter way!" }
-  expect over >= 0 and seen.panel[0] == "Solved in {seen.moves} moves{help}. {verdict}"
+  praise = if over == 0 and @hints == 0 { " A perfect win." } else { "" }
+  expect over >= 0 and seen.panel[0] == "Solved in {seen.moves} moves{help}. {verdict}{praise}"
 
   // The smallest window has room for 70 characters of the list.
   list = "Your rules: {@rules_used.map(rule => "{rule}").join(" ")}"
@@ -287,5 +288,6 @@ test "a player who has only the screen can make par without hints" (seed: u64) {
   var seen = player.press("")
   distances = seen.world().distances(seen.target.beads)
   for _ in 0..seen.par { seen = player.press(best_keys(seen, distances)) }
-  expect seen.panel[0] == "Solved in {seen.par} moves. That's par: there's no shorter way!"
+  expect seen.panel[0]
+    == "Solved in {seen.par} moves. That's par: there's no shorter way! A perfect win."
 }

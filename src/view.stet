@@ -149,7 +149,9 @@ fn result_panel(app: App) {
   over = moves - app.game().puzzle.par()
   hints = app.attempt.hints_used
   help = if hints > 0 { ", with {hints.with_noun("hint", "hints")}" } else { "" }
-  verdict = if over == 0 {
+  verdict = if app.attempt.standing() is :perfect {
+    "That's par: there's no shorter way! A perfect win."
+  } else if over == 0 {
     "That's par: there's no shorter way!"
   } else {
     "That's {over} over par."

@@ -58,6 +58,23 @@ test "a detour counts, unless it's undone" {
   expect screen_after("d\r{each("u", "\x7f", "r")}dd\r2\r").contains("Solved in 2 moves")
 }
 
+test "a win is called perfect only if it's at par, with no hint before it" {
+  expect screen_after("{each("", "d\rua", "+-")}a\r2\r").contains("A perfect win.")
+  spoiled = screen_after(each("h\r2\r", "hr+-a\r2\r", "d\r\rdd\r2\r", "a\r2\ruh\r"))
+  expect spoiled.contains("Solved") and not spoiled.contains("perfect")
+}
+
+test "the longest perfect result fits in the smallest window" {
+  var app = App.new(10, random.new(0)), session = ui.Session.new((74, 20))
+  for move in copy app.game().puzzle.solution {
+    app.act(:pick_rule(move.rule))
+    while app.selected.at != move.at { app.act(:clockwise) }
+    app.act(:apply)
+  }
+
+  expect render(edit session, edit app).contains("no shorter way! A perfect win.")
+}
+
 test "Backspace undoes on a terminal that sends it as Ctrl-H" {
   expect screen_after("d\r\x08").contains("Moves 0")
 }

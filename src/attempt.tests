@@ -1,0 +1,33 @@
+import ./fixtures { puzzle_of }
+
+// Each letter is a step: d is a detour and back, w is the short way, h a hint and r a restart.
+fn best_after(steps: Str) -> Standing {
+  var attempt = Attempt.new(puzzle_of("RB=G GG=Y", 5, "BGPR", "YP"))
+  for step in steps.bytes {
+    match step {
+      'd' => for _ in 0..2 { expect attempt.play(Move { rule: 0, at: 1 }) }
+      'w' => for move in copy attempt.game.puzzle.solution { expect attempt.play(move) }
+      'h' => _ = attempt.take_hint()
+      else => while attempt.undo() is not none {}
+    }
+  }
+
+  attempt.best
+}
+
+test "a swap or a hint begins a puzzle for good" {
+  expect best_after(each("", "r")) == :untouched
+  expect best_after(each("d", "dr", "h", "hr")) == :begun
+}
+
+test "a win is over par, at par or perfect" {
+  expect best_after(each("dw", "hdw")) == :over_par
+  expect best_after(each("hw", "hrw", "dhrw")) == :at_par
+  expect best_after(each("w", "drw")) == :perfect
+}
+
+test "a later win can raise a puzzle's standing, and nothing lowers it" {
+  expect best_after("dwrw") == :perfect and best_after("dwrhw") == :at_par
+  expect best_after(each("wr", "wrh", "wrhw", "wrdw")) == :perfect
+  expect best_after(each("hwrw", "hwrdw")) == :at_par
+}
