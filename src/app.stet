@@ -6,6 +6,7 @@ import ./game { Game }
 import ./levels { Level }
 import ./necklace
 import ./puzzle { Puzzle }
+import ./record { Counts, counts_for }
 import ./rules { Move }
 import ./search
 
@@ -27,15 +28,21 @@ pub type Action =
   | harder
   | easier
   | help
+  | record
+
+// While one of these is open, a key closes it in place of doing its action.
+pub type Dialog = help | record
 
 pub type App {
   pub readonly attempt: Attempt,
   pub readonly level: Level,
   // The puzzles that she has set aside at other levels.
   waiting: Map<Level, Attempt> = Map(),
+  // The counts for the puzzles that are over. Those in progress are added by `counts`.
+  finished: Map<Level, Counts> = Map(),
   // The cursor and the chosen rule. This is the move that's previewed and applied.
   pub readonly selected: Move = first_move,
-  pub readonly is_help_open: Bool = false,
+  pub readonly dialog: Dialog? = none,
   // After a win, how far her necklace has spun toward the target's position.
   spin_step: Size = 0,
   rng: Rng,
@@ -92,6 +99,13 @@ pub fn App.attempt_at(self, level: Level) -> read Attempt? {
   if level == @level { @attempt } else { @waiting.get(level) }
 }
 
+pub fn App.finished_at(self, level: Level) -> Counts { @finished.get(level) else Counts {} }
+
+// Returns her record at a level, in which a puzzle counts from the moment that it's won.
+pub fn App.counts(self, level: Level) -> Counts {
+  @finished_at(level).plus(counts_for(@attempt_at(level)?.best else :untouched))
+}
+
 // Her puzzle is set aside unless it's won, and the other levels keep theirs. The level that she
 // has come to deals one only if it had none.
 spec fn App.has_come_from(self, before: App) -> Bool {
@@ -141,7 +155,8 @@ pub fn App.act(edit self, action: Action) {
   // She can select any move: the cursor steps through every bead, and each rule can be picked.
   claim if not (old self).game().is_won() { is_steered(action, old self, @selected) }
 
-  claim if action is :help { @is_help_open and @selected == old @selected }
+  claim if action is :help { @dialog == :help and @selected == old @selected }
+  claim if action is :record { @dialog == :record and @selected == old @selected }
 
   // A hint counts when there's none for this necklace yet, and only a new puzzle clears the count.
   claim if not deals(action) {
@@ -171,7 +186,8 @@ pub fn App.act(edit self, action: Action) {
   claim if action is :harder | :easier and @level == old @level { identical(self, old self) }
 
   match action {
-    :help => @is_help_open = true
+    :help => @dialog = :help
+    :record => @dialog = :record
     :undo => @undo()
     :restart => while not @game().moves.is_empty() { @undo() }
     :next_puzzle => if @game().is_won() and @level < levels.last_level {
@@ -201,15 +217,15 @@ pub fn App.go_to(edit self, level: Level) {
 
   if level == @level { return }
   next = @waiting.swap_remove(level) else Attempt.new(levels.deal(level, edit @rng))
-  if not @game().is_won() { @waiting[@level] = @attempt }
+  if @game().is_won() { @finish() } else { @waiting[@level] = @attempt }
   @level = level
   (@attempt, @selected, @spin_step) = (next, first_move, 0)
 }
 
-pub fn App.close_help(edit self) {
-  claim identical(self, App { ..old self, is_help_open: false })
+pub fn App.close_dialog(edit self) {
+  claim identical(self, App { ..old self, dialog: none })
 
-  @is_help_open = false
+  @dialog = none
 }
 
 pub fn App.is_spinning(self) -> Bool { @game().is_won() and @spin_step < spin_steps }
@@ -247,7 +263,11 @@ pub fn App.places_that_fit(self) -> List<Size> {
 
 fn App.rule_count(self) -> Size { @game().puzzle.rules.list.size }
 
+// Call this as the puzzle on the screen is dropped, so that it stays in the record.
+fn App.finish(edit self) { @finished[@level] = @counts(@level) }
+
 fn App.deal(edit self) {
+  @finish()
   next = Attempt.new(levels.deal(@level, edit @rng))
   (@attempt, @selected, @spin_step) = (next, first_move, 0)
 }

@@ -12,6 +12,7 @@ pub const descriptions: List<(Text, Text)> = [
   ("h", "hint"),
   ("n", "new puzzle, or the next level after a win"),
   ("+ -", "harder or easier level, keeping this puzzle"),
+  ("p", "your record"),
   ("q", "quit"),
 ]
 
@@ -40,6 +41,7 @@ pub fn action_for(key: Key) -> Action? {
     :char('+') | :char('=') => :harder
     :char('-') => :easier
     :char('?') => :help
+    :char('p') => :record
     else => none
   }
 }

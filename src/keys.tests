@@ -25,6 +25,7 @@ const spellings: List<(Action, List<Text>)> = [
   (:harder, ["+", "="]),
   (:easier, ["-"]),
   (:help, ["?"]),
+  (:record, ["p"]),
 ]
 
 // It has five rules and two moves to take back, so that one action can't pass for another.
@@ -62,22 +63,27 @@ test "each key does its action, however the terminal sends it" {
   }
 }
 
-test "any key closes the help, with any modifiers, and leaves the game as it was" (key: Key) {
+const dialogs: List<(Text, Text)> = [("?", "How to play"), ("p", "Given up")]
+
+test "any key closes a dialog, with any modifiers, and leaves the game as it was" (key: Key) {
   var app = midgame(), session = ui.Session.new((80, 24))
   before = render(edit session, edit app)
-  for mods in Mods.all {
-    session.send_keys("?")
-    expect render(edit session, edit app).contains("How to play")
-    session.send_event(:key(key, mods))
-    expect render(edit session, edit app) == before
+  for (opener, words) in dialogs {
+    for mods in Mods.all {
+      session.send_keys(opener)
+      expect render(edit session, edit app).contains(words)
+      session.send_event(:key(key, mods))
+      expect render(edit session, edit app) == before
+    }
   }
 }
 
-test "a listed key only closes the help, however the terminal sends it" {
+test "a listed key only closes a dialog, however the terminal sends it" {
   app = midgame()
+  (opener, _) = dialogs[each(0..dialogs.size)]
   for (_, ways) in spellings {
     for typed in ways {
-      expect screen_after("?{typed}", app) == screen_after("", app)
+      expect screen_after("{opener}{typed}", app) == screen_after("", app)
     }
   }
 }

@@ -41,6 +41,19 @@ pub fn read(text: Str) -> Screen {
   }
 }
 
+// Returns the four counts in the record's row for a level, or for "Total", as in "1 1 0 0".
+pub fn record_row(text: Str, title: Str) -> Text {
+  (_, some(rows)) = text.cut_text("Given up") else panic("the record isn't open")
+  for row in rows.lines() {
+    for cell in row.split_text("│") {
+      words = cell.words().map(word => "{word}")
+      if words.size == 5 and words[0] == title { return words[1..].join(" ") }
+    }
+  }
+
+  panic("the record has no row for {title}")
+}
+
 pub fn Screen.world(self) -> World {
   words = @rules.map(rule => "{rule.left}={rule.right}")
   World { rules: words.join(" "), max_beads: @max_beads }

@@ -6,6 +6,7 @@ import ./keys
 import ./levels
 import ./necklace { Bead }
 import ./paint
+import ./record { Counts }
 import ./ring
 import ./rules { Move }
 
@@ -30,15 +31,19 @@ pub fn show(edit app: App) {
 
     handle_keys(edit app)
     board(app, columns)
-    if app.is_help_open { help_dialog() }
+    match app.dialog {
+      some(:help) => help_dialog()
+      some(:record) => record_dialog(app)
+      none => {}
+    }
   })
 }
 
 fn handle_keys(edit app: App) {
   ui.intercept_keys(event => {
     key = keys.plain_key(event)
-    if app.is_help_open and event is :key(_, _) {
-      app.close_help()
+    if app.dialog is not none and event is :key(_, _) {
+      app.close_dialog()
       return key is not none  // The rest are passed on, so that Ctrl-C and Ctrl-Z still work.
     }
 
@@ -226,6 +231,29 @@ fn help_dialog() {
 
     ui.label("Press any key.", style: muted, align: :right)
   })
+}
+
+fn record_dialog(app: App) {
+  ui.dialog("record", "Your record", width: :fixed(68), () => {
+    record_row("Level", ["Solved", "At par", "Perfect", "Given up"], strong)
+    var total = Counts {}
+    for level in 1..=levels.last_level {
+      record_row("{level}", cells(app.counts(level)), Style {})
+      total = total.plus(app.counts(level))
+    }
+
+    ui.separator()
+    record_row("Total", cells(total), strong)
+    ui.label("Press any key.", style: muted, align: :right)
+  })
+}
+
+fn cells(counts: Counts) -> List<Text> {
+  [counts.solved, counts.at_par, counts.perfect, counts.given_up].map(count => "{count}")
+}
+
+fn record_row(title: Str, cells: [Text], style: Style) {
+  ui.label(title.pad_start(5) + cells.map(cell => cell.pad_start(14)).join(""), style: style)
 }
 
 fn padded(beads: [Bead], width: Size) -> List<Run> {

@@ -129,7 +129,7 @@ test "while the window is too small to show a preview, only q does anything" {
   before = render(edit session, edit app)
 
   session.resize(each((73, 24), (80, 19)))
-  session.send_keys(each("\r", "u", "r", "h", "n", "+", "d", "?"))
+  session.send_keys(each("\r", "u", "r", "h", "n", "+", "d", "?", "p"))
   expect render(edit session, edit app).contains("at least 74 by 20")
   session.resize((80, 24))
   expect render(edit session, edit app) == before
@@ -153,7 +153,7 @@ test "the longest title fits in the smallest window" {
 }
 
 test "nothing is cut off in the smallest window, whatever is typed" (seed: u64, choices: List<u8>) {
-  keys = ["a", "d", "w", "s", "5", "\t", "\r", "h", "h\r", "u", "r", "n", "+", "-", "?"]
+  keys = ["a", "d", "w", "s", "5", "\t", "\r", "h", "h\r", "u", "r", "n", "+", "-", "?", "p"]
   var app = App.new(1 + Int(seed % 10), random.new(seed)), session = ui.Session.new((74, 20))
   for choice in choices.first_items(30) {
     session.send_keys(keys[choice % keys.size])

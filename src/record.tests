@@ -1,0 +1,54 @@
+// Plays by the keys, from `--level 1 --seed 7`, and reads the record from the smallest window.
+import random
+import extra/term_ui as ui
+import ./app { App }
+import ./screen
+import ./view
+
+// It deals GRRR, with the rules GG ↔ B and GRR ↔ R, and the target BRRRR.
+const detour = "2d\r\r"
+const short_way = "2d\r1a\r"
+
+fn screen_after(keys: Str) -> Text {
+  var app = App.new(1, random.new(7)), session = ui.Session.new((74, 20))
+  session.send_keys(keys)
+  session.render((edit provider) => with ui.View = edit provider { view.show(edit app) }).text()
+}
+
+fn counts_after(keys: Str, row: Str = "1") -> Text {
+  screen.record_row(screen_after("{keys}p"), row)
+}
+
+test "a puzzle counts once, by its best win, from the moment of that win" {
+  var keys = "{detour}a{short_way}"
+  expect screen_after(keys).contains("Solved in 4") and counts_after(keys) == "1 0 0 0"
+  keys.add("ra{short_way}")
+  expect screen_after(keys).contains("perfect") and counts_after(keys) == "1 1 1 0"
+  keys.add("uh\r")
+  expect screen_after(keys).contains("with 1 hint") and counts_after(keys) == "1 1 1 0"
+  keys.add("un")
+  next = screen.read(screen_after(keys))
+  expect next.level == 1 and next.moves == 0 and next.target.beads != "BRRRR"
+  expect counts_after(keys) == "1 1 1 0"
+}
+
+test "a hint is remembered through a restart and a visit to another level" {
+  expect screen.read(screen_after("hr+-")) == screen.read(screen_after(""))
+  won = "hr+-{short_way}"
+  expect screen_after(won).contains("with 1 hint") and not screen_after(won).contains("perfect")
+  expect counts_after(won) == "1 1 0 0" and counts_after("{won}n-") == "1 1 0 0"
+  next = screen.read(screen_after("{won}n-"))
+  expect next.level == 1 and next.moves == 0 and next.target.beads != "BRRRR"
+}
+
+test "each level has its own row, and the last row adds them up" {
+  keys = "{short_way}u+{"h\r".repeat(3)}n"
+  expect counts_after(keys, "1") == "1 1 1 0" and counts_after(keys, "2") == "1 1 0 0"
+  expect counts_after(keys, "{each(3..=10)}") == "0 0 0 0"
+  expect counts_after(keys, "Total") == "2 2 1 0"
+}
+
+test "the help lists p, and both fit in the smallest window" {
+  expect screen_after("?").contains(each("p               your record", "Press any key."))
+  expect screen_after("p").contains("Press any key.")
+}
