@@ -31,7 +31,7 @@ pub type Action =
   | record
 
 // While one of these is open, a key closes it in place of doing its action.
-pub type Dialog = help | record
+pub type Dialog = help | record | give_up
 
 pub type App {
   pub readonly attempt: Attempt,
@@ -182,7 +182,15 @@ pub fn App.act(edit self, action: Action) {
   }
 
   claim if @level != old @level { @has_come_from(old self) } else { @waiting == old @waiting }
-  claim if action is :next_puzzle and @level == old @level { @is_fresh() }
+  claim if action is :next_puzzle and @level == old @level and old @attempt.best != :begun {
+    @is_fresh()
+  }
+
+  // A puzzle that she has begun and never won isn't dropped. She's only asked.
+  claim if action is :next_puzzle and old @attempt.best == :begun {
+    identical(self, App { ..old self, dialog: :give_up })
+  }
+
   claim if action is :harder | :easier and @level == old @level { identical(self, old self) }
 
   match action {
@@ -190,6 +198,7 @@ pub fn App.act(edit self, action: Action) {
     :record => @dialog = :record
     :undo => @undo()
     :restart => while not @game().moves.is_empty() { @undo() }
+    :next_puzzle if @attempt.best is :begun => @dialog = :give_up
     :next_puzzle => if @game().is_won() and @level < levels.last_level {
       @go_to(@level + 1)
     } else {
@@ -220,6 +229,15 @@ pub fn App.go_to(edit self, level: Level) {
   if @game().is_won() { @finish() } else { @waiting[@level] = @attempt }
   @level = level
   (@attempt, @selected, @spin_step) = (next, first_move, 0)
+}
+
+// She has been asked, and has said yes.
+pub fn App.give_up(edit self) {
+  require @attempt.best is :begun
+
+  @finished[@level] = @finished_at(@level).plus(Counts { given_up: 1 })
+  @deal()
+  @dialog = none
 }
 
 pub fn App.close_dialog(edit self) {

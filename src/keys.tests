@@ -87,3 +87,21 @@ test "a listed key only closes a dialog, however the terminal sends it" {
     }
   }
 }
+
+test "any key but n keeps a puzzle that she's asked about, and does nothing else" (key: Key) {
+  var app = midgame(), session = ui.Session.new((80, 24))
+  before = render(edit session, edit app)
+  for mods in Mods.all {
+    if key == :char('n') and mods == :plain { continue }
+    session.send_keys("n")
+    expect render(edit session, edit app).contains("Give up this puzzle?")
+    session.send_event(:key(key, mods))
+    expect render(edit session, edit app) == before
+  }
+}
+
+test "q doesn't quit from a dialog" {
+  var app = midgame(), session = ui.Session.new((80, 24))
+  session.send_keys("{each("?", "p", "n")}q")
+  expect render(edit session, edit app) == screen_after("", midgame()) and not session.has_quit()
+}

@@ -62,9 +62,9 @@ test "a level that doesn't exist is refused" {
   expect main() == 2
 }
 
-test "Ctrl-C ends it, even from the help, and isn't a success" {
+test "Ctrl-C ends it, even from a dialog, and isn't a success" {
   run_as_written()
-  Stdin.after(1s, each("\x03", "?\x03"))
+  Stdin.after(1s, each("\x03", "?\x03", "p\x03", "hn\x03"))
   expect main() == 130
 }
 

@@ -41,6 +41,26 @@ test "a hint is remembered through a restart and a visit to another level" {
   expect next.level == 1 and next.moves == 0 and next.target.beads != "BRRRR"
 }
 
+test "n asks before a puzzle that she has begun is given up" {
+  var keys = "{each("2d\ru", "2d\rr", "h", "2d\ru+-")}n"
+  expect screen_after(keys).contains("Give up this puzzle?")
+  keys.add("+")
+  kept = screen.read(screen_after(keys))
+  expect kept.level == 1 and kept.target.beads == "BRRRR" and counts_after(keys) == "0 0 0 0"
+  keys.add("nn")
+  second = screen.read(screen_after(keys))
+  expect second.level == 1 and second.target != kept.target and counts_after(keys) == "0 0 0 1"
+  keys.add("n")
+  expect screen.read(screen_after(keys)).world() != second.world()
+  expect counts_after(keys) == "0 0 0 1" and counts_after(keys, "Total") == "0 0 0 1"
+}
+
+test "n doesn't ask after a swap that couldn't be played, or about a puzzle that she has won" {
+  keys = each("1\r\tw", "{short_way}u", "{short_way}rh+-")
+  expect screen.read(screen_after("{keys}n")).target.beads != "BRRRR"
+  expect counts_after("{keys}n") == counts_after(keys)
+}
+
 test "each level has its own row, and the last row adds them up" {
   keys = "{short_way}u+{"h\r".repeat(3)}n"
   expect counts_after(keys, "1") == "1 1 1 0" and counts_after(keys, "2") == "1 1 0 0"

@@ -34,6 +34,7 @@ pub fn show(edit app: App) {
     match app.dialog {
       some(:help) => help_dialog()
       some(:record) => record_dialog(app)
+      some(:give_up) => give_up_dialog()
       none => {}
     }
   })
@@ -42,6 +43,11 @@ pub fn show(edit app: App) {
 fn handle_keys(edit app: App) {
   ui.intercept_keys(event => {
     key = keys.plain_key(event)
+    if app.dialog is some(:give_up) and event is :key(_, _) {
+      if key is some(:char('n')) { app.give_up() } else { app.close_dialog() }
+      return event is not :key(:char('c'), :ctrl)
+    }
+
     if app.dialog is not none and event is :key(_, _) {
       app.close_dialog()
       return key is not none  // The rest are passed on, so that Ctrl-C and Ctrl-Z still work.
@@ -230,6 +236,13 @@ fn help_dialog() {
     }
 
     ui.label("Press any key.", style: muted, align: :right)
+  })
+}
+
+fn give_up_dialog() {
+  ui.dialog("give up", "Give up this puzzle?", () => {
+    ui.label("Press n again to give it up for a new one.")
+    ui.label("Any other key keeps it.")
   })
 }
 
