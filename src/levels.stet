@@ -92,6 +92,34 @@ pub fn deal(level: Level, edit rng: Rng) -> Puzzle {
   }
 }
 
+// Returns the puzzle that these make, or none if this level would never deal it.
+pub fn recognize(level: Level, rules: Rules, start: Beads, target: Beads) -> Puzzle? {
+  claim if result is some(found) {
+    suits(level, found) and found.rules == rules and found.start == start and found.target == target
+  }
+
+  // This comes first, since a search with a larger limit or more colors might never end.
+  wanted = difficulty(level)
+  if not wanted.could_draw(rules, start, target) { return none }
+
+  puzzle = try Puzzle.of(rules, start, target)
+  if puzzle.par() == wanted.par and is_varied(puzzle) { puzzle } else { none }
+}
+
+// Says whether `propose` could draw these, whatever their par.
+fn Difficulty.could_draw(self, rules: Rules, start: Beads, target: Beads) -> Bool {
+  sides = rules.list.flat_map(rule => [rule.left, rule.right])
+  shapes = rules.list.map(rule => (rule.left.size, rule.right.size))
+  rules.list.size == @rule_count
+    and rules.max_beads == @max_beads
+    and shapes.all(shape => rule_shapes.has(shape))
+    and shapes.is_sorted()
+    and Set.of(sides).size == sides.size
+    and (sides + [start, target]).all(beads => beads.all(bead => all_colors[..@colors].has(bead)))
+    and min(start.size, target.size) >= min_beads
+    and [start.size, target.size].any(size => @max_beads - 3 <= size < @max_beads)
+}
+
 // Draws rules and one necklace, and then another from among those that are `par` moves away.
 fn propose(wanted: Difficulty, edit rng: Rng) -> Puzzle? {
   claim if result is some(made) { wanted.is_met_by(made) }

@@ -1,4 +1,4 @@
-import ./fixtures { world_of }
+import ./fixtures { beads, puzzle_of, rules_of, world_of }
 import ./model { turns }
 import ./necklace { letters }
 
@@ -68,4 +68,46 @@ test "some puzzles add beads, and some take them away" {
   puzzles = List.filled_by(20, seed => dealt(4, seed))
   expect puzzles.any(puzzle => puzzle.start.size < puzzle.target.size)
   expect puzzles.any(puzzle => puzzle.start.size > puzzle.target.size)
+}
+
+test "a dealt puzzle is recognized by its own level, and by no other" (seed: u64) {
+  set_time_limit(120s)
+  var rng = random.new(seed)
+  own = rng.between(1, last_level)
+  puzzle = deal(own, edit rng)
+  for level in 1..=last_level {
+    found = recognize(level, puzzle.rules, puzzle.start, puzzle.target)
+    expect found == if level == own { puzzle } else { none }
+  }
+}
+
+fn is_for_level_1(rules: Str, max_beads: Size, start: Str, target: Str) -> Bool {
+  recognize(1, rules_of(rules, max_beads), beads(start), beads(target)) is not none
+}
+
+expect is_for_level_1("GG=B GRR=R", 6, "GRRR", "BRRRR")
+
+test "a puzzle with the right par is refused if it breaks another rule of dealing" {
+  (rules, max_beads, start, target) = each(
+    ("GB=R RB=B", 7, "GBRBRG", "BRGR"),       // the length limit
+    ("BR=G BB=R BG=RR", 6, "RRRG", "BBBGG"),  // the number of rules
+    ("BR=G GRB=Y", 6, "RGYY", "GGYGR"),       // a color in a rule
+    ("GB=R GG=B", 6, "GGBBY", "GGYGR"),       // a color in a necklace
+    ("B=R GR=RR", 6, "BRBGB", "BGBGR"),       // a rule's shape
+    ("RGB=GG RR=G", 6, "GGRG", "BRGRRR"),     // the order of the rules
+    ("GB=R BB=R", 6, "RRGRB", "GGRRR"),       // a side that's repeated
+    ("GB=B RB=BG", 6, "BGB", "BBGR"),         // too few beads
+    ("BB=R RR=G", 6, "RRBBGR", "BBGBBG"),     // both necklaces at the limit
+    ("GG=R RBR=G", 6, "GGGG", "BRGRR"),       // a start of one color
+    ("BBB=R RGR=B", 6, "RRGR", "BBBB"),       // a target of one color
+    ("GGR=B RRG=BB", 6, "RBGGRG", "GGRRR"),   // too few openings
+    ("GB=B GBG=RG", 6, "BGBRG", "BBRGG"),     // one rule is enough
+  )
+
+  expect puzzle_of(rules, max_beads, start, target).par() == 2
+  expect not is_for_level_1(rules, max_beads, start, target)
+}
+
+test "a puzzle is refused if it has another par, or no solution" {
+  expect not is_for_level_1("GG=B GRR=R", 6, "GRRR", each("RGRR", "GGRRRR", "BBBB", "BRRRRRR"))
 }
