@@ -92,6 +92,20 @@ pub fn App.with_puzzle(take puzzle: Puzzle, level: Level, take rng: Rng) -> App 
   App { attempt: Attempt.new(puzzle), level, rng }
 }
 
+// Opens a level's puzzle, with the others waiting.
+pub fn App.resume(
+  level: Level,
+  take attempts: Map<Level, Attempt>,
+  take finished: Map<Level, Counts>,
+  take rng: Rng,
+) -> App {
+  require attempts.has(level)
+  require attempts.all((other, aside) => other == level or not aside.game.is_won())
+
+  attempt = attempts.swap_remove(level) else never
+  App { attempt, level, waiting: attempts, finished, rng }
+}
+
 pub fn App.game(self) -> read Game { @attempt.game }
 
 // Returns the puzzle that a level has in progress, whether it's on the screen or set aside.

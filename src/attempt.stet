@@ -20,6 +20,21 @@ pub type Attempt {
 
 pub fn Attempt.new(take puzzle: Puzzle) -> Attempt { Attempt { game: Game.new(puzzle) } }
 
+// Returns none if no way of playing could have left it like this.
+pub fn Attempt.resume(
+  take game: Game,
+  hints_used: Size,
+  has_hint: Bool,
+  best: Standing,
+) -> Attempt? {
+  // A win is only at par, and not perfect, after a hint. That hint was for an earlier necklace.
+  needed = (if best is :at_par { 1 } else { 0 }) + (if has_hint { 1 } else { 0 })
+  if hints_used < needed or (has_hint and game.is_won()) { return none }
+
+  attempt = Attempt { hint: if has_hint { game.hint() } else { none }, game, hints_used, best }
+  if best.is_at_least(attempt.standing()) { attempt } else { none }
+}
+
 // Returns what the moves on the screen and the hints so far are worth, whatever she did earlier.
 pub fn Attempt.standing(self) -> Standing {
   if not @game.is_won() {
