@@ -3,44 +3,109 @@
 // Plays the necklace swap puzzle on the terminal until the player quits.
 import cli
 import io
-import random
+import random { Rng }
 import screen_io { ScreenIo }
+import system
 import terminal
 import extra/term_ui as ui
 import ./app { App }
 import ./levels { Level }
+import ./save
+import ./store { Place, Store }
 import ./view
 
 // Turn one necklace into another in as few swaps as you can.
 data Options {
-  level: Level = 1,  // start at level N
-  seed: u64?,        // deal the same puzzles each time
-}
+  level: Level?,    // go to level N
+  seed: u64?,       // practice, with the same puzzles each time, and no save
+  save: cli.File?,  // keep the game in FILE
+} where seed is none or save is none, "--seed is for practice, so it can't be used with --save"
 
-Options is cli.Cli
+Options is cli.Cli { save as "--save FILE" }
 
 // How long the program has to finish after a signal such as SIGTERM.
 const time_to_stop = 5s
 
+// One run of the game. Practice has no store.
+type Sitting { app: App, store: Store? = none }
+
+// She has a save that can't be used.
+data Refused { file: Text, reason: Text }
+
+Refused is Shown {
+  fn text(self) -> LogLine {
+    "can't use the save {@file}: {system.unquoted_line(@reason)}"
+  }
+}
+
+fn Sitting.start(options: Options) -> Sitting {
+  first_level = options.level else 1
+  if options.seed is some(seed) {
+    return Sitting { app: App.new(first_level, random.new(seed)) }
+  }
+
+  rng = random.new(Random.bytes(8).load_le64(0))
+  chosen = if options.save is some(file) {
+    Place { file: file.path() }
+  } else {
+    store.usual_place()
+  }
+
+  some(place) = chosen else {
+    var app = App.new(first_level, rng)
+    app.note_saving(worked: false)
+    return Sitting { app }
+  }
+
+  Sitting.carry_on(place, options.level, rng) catch e {
+    reason = match e {
+      io.Error { reason: :busy, .. } => "another game has it open"
+      io.Error(error) => "{error.reason}"
+      save.Damaged(damage) => damage.reason
+    }
+
+    fail Refused { file: place.file.display(), reason }
+  }
+}
+
+fn Sitting.carry_on(place: Place, level: Level?, take rng: Rng) -> Sitting {
+  opened = Store.open(place)
+  var app = if opened.found is some(contents) {
+    save.restore(contents, rng)
+  } else {
+    App.new(level else 1, rng)
+  }
+
+  if level is some(wanted) { app.go_to(wanted) }
+  Sitting { app, store: opened }
+}
+
+fn Sitting.keep(edit self) {
+  if edit @store is some(open) { open.keep(edit @app) }
+}
+
 // Takes over the terminal, runs the view until it ends, and then puts the terminal back.
-fn run_on_screen(edit app: App) -> ui.Ending {
+fn run_on_screen(take sitting: Sitting) -> ui.Ending {
   (ending, received) = terminal.full_screen(time_to_stop, screen => with ScreenIo = screen.io() {
-    ui.run(
-      edit app,
-      ui.Options { uses_mouse: false },
-      (edit draft, edit provider) => with ui.View = edit provider { view.show(edit draft) },
-    )
+    sitting.keep()  // A puzzle may have been dealt already.
+    ui.run_without_undo(ui.Options { uses_mouse: false }, (edit provider) => {
+      with ui.View = edit provider { view.show(edit sitting.app) }
+      sitting.keep()
+    })
   })
+
+  if take sitting.store is some(open) { open.close(edit sitting.app) }
 
   // If a signal stopped the program, it exits by that signal once main has returned.
   if received is some(signal) { Signals.exit_with_signal(signal) }
   ending
 }
 
-fn main() -> u8 {
+pub fn main() -> u8 {
   options = cli.read<Options>("necklace") catch e { return cli.report(e) }
-  var app = App.new(options.level, random.new(options.seed else Random.bytes(8).load_le64(0)))
-  ending = run_on_screen(edit app) catch e {
+  sitting = Sitting.start(options) catch e { return io.report(1, "necklace: {e}") }
+
+  ending = run_on_screen(sitting) catch e {
     return io.report(1, "necklace: can't use the terminal: {e}")
   }
 

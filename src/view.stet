@@ -18,6 +18,7 @@ const spin_period = 40ms
 const strong = Style { bold: true }
 const muted = Style { dim: true }
 const good = Style { color: :green, bold: true }
+const bad = Style { color: :red, bold: true }
 
 pub fn show(edit app: App) {
   if ui.is_pressed(:char('q')) { ui.quit() }
@@ -32,7 +33,7 @@ pub fn show(edit app: App) {
     handle_keys(edit app)
     board(app, columns)
     match app.dialog {
-      some(:help) => help_dialog()
+      some(:help) => help_dialog(app)
       some(:record) => record_dialog(app)
       some(:give_up) => give_up_dialog()
       none => {}
@@ -75,10 +76,15 @@ fn score_line(app: App) {
   ui.row(gap: 3, padding: (1, 0), () => {
     ui.label("Necklace Swap", style: strong)
     ui.label("Level {app.level}")
+    save_notice(app)
     ui.spacer()
     ui.label("Moves {app.game().moves.size}", style: strong)
     ui.label("Par {app.game().puzzle.par()}", style: strong)
   })
+}
+
+fn save_notice(app: App) {
+  if app.is_unsaved { ui.label("Not saved", style: bad) }
 }
 
 // The two panels are the same size, so that their beads are too.
@@ -222,7 +228,7 @@ fn key_line(app: App) {
   ]))
 }
 
-fn help_dialog() {
+fn help_dialog(app: App) {
   ui.dialog("help", "How to play", width: :fixed(68), () => {
     ui.text(
       "Make your necklace into the target in as few moves as you can. It may end up turned, but "
@@ -235,7 +241,11 @@ fn help_dialog() {
       line([Run { text: names.pad_end(16), style: strong }, Run { text: meaning }])
     }
 
-    ui.label("Press any key.", style: muted, align: :right)
+    ui.row(() => {
+      save_notice(app)  // In the smallest window, the help covers the one at the top.
+      ui.spacer()
+      ui.label("Press any key.", style: muted)
+    })
   })
 }
 

@@ -166,6 +166,14 @@ test "? opens the help, and the key that closes it does nothing else" {
   expect screen_after("?{each("n", "d", "q", "?", "\x1b")}") == screen_after("")
 }
 
+test "a failed save is shown in the smallest window, whichever dialog is open" {
+  var app = sample(), session = ui.Session.new((74, 20))
+  session.send_keys(each("", "?", "p", "hn", "h\rh\r"))
+  expect not render(edit session, edit app).contains("Not saved")
+  app.note_saving(worked: false)
+  expect render(edit session, edit app).contains("Not saved")
+}
+
 test "Shift-Tab closes the help" { expect screen_after("?\x1b[Z") == screen_after("") }
 
 // Returns the letters in each row of the panel that begins at this column.

@@ -22,6 +22,7 @@ fn main() {
     output: :terminal,
     rows: 24,
     columns: 80,
+    settings: [exec.EnvVar { name: "XDG_DATA_HOME", value: "data" }],  // not the player's own save
     input_permit: exec.any_input(),
   }
 

@@ -1,0 +1,245 @@
+// Runs the real main, once or several times over, on a simulated machine.
+import extra/tui
+import server/scenarios {
+  HostProcess, becomes_true, main_host, read_file, run_command, start_command, wait, write_file,
+}
+import ./main
+import ./screen { Screen }
+
+fn shown(game: HostProcess) -> Text {
+  var pane = tui.Pane.new(80, 24, 0)
+  _ = pane.push(game.terminal_output().bytes)
+  pane.frame(0).text()
+}
+
+fn start(arguments: Str) -> HostProcess {
+  game = start_command(arguments, has_terminal: true)
+  expect becomes_true(5s, () => shown(game).contains("Moves"))
+  game
+}
+
+// Types the keys, and returns what's on the screen once they've all been answered.
+fn press(game: HostProcess, keys: Str) -> Text {
+  game.type_text(keys)
+  wait(2s)
+  shown(game)
+}
+
+fn read_after(game: HostProcess, keys: Str) -> Screen { screen.read(press(game, keys)) }
+
+fn quit(game: HostProcess) {
+  game.type_text("q")
+  expect game.wait_for_exit(5s) == 0
+}
+
+fn counts(game: HostProcess, level: Str) -> Text {
+  row = screen.record_row(press(game, "p"), level)
+  _ = press(game, "p")
+  row
+}
+
+fn is_same_position(a: Screen, b: Screen) -> Bool {
+  (a.level, a.moves, a.par, a.yours.beads) == (b.level, b.moves, b.par, b.yours.beads)
+    and a.world() == b.world()
+    and a.target == b.target
+}
+
+// It's the hint's swap, since the puzzle is dealt at random.
+const swap = "h\r"
+
+test "a run opens where the last one stopped, with its moves and hints" with scenarios {
+  scenarios.run(main.main, autostart: false, () => {
+    first = start("--level 5 --save game")
+    dealt = read_after(first, "")
+    left = read_after(first, "{swap}{swap}h")
+    quit(first)
+
+    second = start("--save game")
+    expect left.moves == 2 and is_same_position(read_after(second, ""), left)
+    expect press(second, swap.repeat(3)).contains("Solved in 5 moves, with 5 hints")
+    expect is_same_position(read_after(second, "uuuuu"), dealt)
+  })
+}
+
+test "a puzzle that has only been dealt is kept too, even by a game that's killed" with scenarios {
+  scenarios.run(main.main, autostart: false, () => {
+    first = start("--save game")
+    dealt = read_after(first, "")
+    first.signal(:kill)
+    expect dealt.level == 1 and read_after(start("--save game"), "") == dealt
+  })
+}
+
+test "however it's stopped, each level's puzzle is there for --level to go to" with scenarios {
+  scenarios.run(main.main, autostart: false, () => {
+    first = start("--level 3 --save game")
+    _ = press(first, "{swap}+{swap}{swap}")
+    first.signal(each(:kill, :term, :hup))
+    _ = first.wait_for_exit(10s)
+
+    second = start("--level 3 --save game")
+    expect read_after(second, "") is Screen { level: 3, moves: 1, .. }
+    expect read_after(second, "+") is Screen { level: 4, moves: 2, .. }
+  })
+}
+
+test "a win is still on the screen in the next run, and counts once" with scenarios {
+  scenarios.run(main.main, autostart: false, () => {
+    first = start("--level 2 --save game")
+    _ = press(first, swap.repeat(3))
+    quit(first)
+
+    second = start(each("--save game", "--level 2 --save game"))
+    expect press(second, "").contains("Solved in 3 moves") and counts(second, "2") == "1 1 0 0"
+    _ = press(second, "u")
+    quit(second)
+
+    third = start("--save game")
+    expect counts(third, "2") == "1 1 0 0" and press(third, swap).contains("Solved in 3 moves")
+    expect counts(third, "2") == "1 1 0 0"
+    quit(third)
+
+    // Going to another level finishes the puzzle.
+    fourth = start("--level 1 --save game")
+    expect read_after(fourth, "+").moves == 0 and counts(fourth, "2") == "1 1 0 0"
+  })
+}
+
+test "the save is in the usual place, unless it's practice" with scenarios {
+  (variable, file) = each(
+    ("TZ=UTC", "/home/ann/.local/share/necklace/save.json"),
+    ("XDG_DATA_HOME=/data", "/data/necklace/save.json"),
+  )
+
+  scenarios.run(main.main, autostart: false, settings: ["HOME=/home/ann", variable], () => {
+    practice = start("--seed 7")
+    _ = press(practice, swap)
+    expect read_file(file) is none
+
+    game = start("--level 4")
+    saved = read_file(file)
+    expect saved is not none
+      and read_after(start("--seed 7"), "") is Screen { level: 1, moves: 0, .. }
+    expect not press(practice, swap).contains("Not saved") and read_file(file) == saved
+    quit(game)
+    expect read_after(start(""), "").level == 4
+  })
+}
+
+test "--seed with --save is a usage error" with scenarios {
+  scenarios.run(main.main, autostart: false, () => {
+    expect run_command("--seed 7 --save game").exit_code == 2 and read_file("game") is none
+  })
+}
+
+fn expect_a_refusal(file: Str, why: Str) {
+  before = read_file(file)
+  result = run_command("--level 7 --save {file}")
+  expect result.exit_code == 1 and result.stdout.is_empty() and result.stderr.lines().size == 1
+  expect result.stderr.contains(file) and result.stderr.contains(why)
+  expect read_file(file) == before
+}
+
+test "a damaged save is named and left alone" with scenarios {
+  scenarios.run(main.main, autostart: false, () => {
+    quit(start("--save good"))
+    good = read_file("good") else panic("nothing was saved")
+    write_file("halved", good[..good.size / 2])
+    expect_a_refusal("halved", "ends too soon")
+    write_file("raised", good.replace(`"par":2`, `"par":3`))
+    expect_a_refusal("raised", "a false par")
+    write_file("empty", "")
+    expect_a_refusal("empty", "JSON")
+    write_file("saves/other", good)
+    expect run_command("--save saves").stderr.contains("it's a folder")
+  })
+}
+
+test "a second game is refused, and the first plays on and saves" with scenarios {
+  scenarios.run(main.main, autostart: false, () => {
+    first = start("--save mine")
+    expect_a_refusal("mine", "another game has it open")
+    expect not press(first, swap).contains("Not saved")
+    expect_a_refusal("mine", "another game has it open")
+    quit(start("--save hers"))
+    quit(first)
+    expect read_after(start("--save mine"), "").moves == 1
+  })
+}
+
+test "of games that start together, exactly one gets the save" with scenarios {
+  scenarios.run(main.main, autostart: false, () => {
+    games = simulate(only: [], () => {
+      started = List.filled_by(3, _ => start_command("--save game", has_terminal: true))
+      wait(2s)
+      started
+    })
+
+    wait(2s)  // A simulation may have resumed them late.
+    expect games.count(game => game.exit_code() == 1) == 2
+    expect games.count(game => shown(game).contains("Moves")) == 1
+  })
+}
+
+fn set_writable(is_writable: Bool) {
+  main_host().edit_disk(disk => disk.free_bytes = if is_writable { 1_000_000 } else { 0 })
+}
+
+test "if saving fails, she plays on, and is told until a later change is saved" with scenarios {
+  scenarios.run(main.main, autostart: false, () => {
+    game = start("--level 5 --save game")
+    before = read_after(game, swap)
+    _ = press(game, "h")
+    good = read_file("game")
+
+    set_writable(false)
+    expect press(game, "\r").contains("Not saved") and read_after(game, "").moves == 2
+    expect read_file("game") == good
+
+    set_writable(true)
+    expect press(game, "d").contains("Not saved") and not press(game, "u").contains("Not saved")
+    game.signal(:kill)
+    expect is_same_position(read_after(start("--save game"), ""), before)
+  })
+}
+
+test "a change that wasn't saved is tried again when she quits" with scenarios {
+  scenarios.run(main.main, autostart: false, () => {
+    game = start("--save game")
+    set_writable(false)
+    expect press(game, swap).contains("Not saved")
+    set_writable(true)
+    quit(game)
+    expect read_after(start("--save game"), "").moves == 1
+  })
+}
+
+test "a game that began with nowhere to save takes the lock once it can" with scenarios {
+  scenarios.run(main.main, autostart: false, () => {
+    game = start("--save later/game")
+    expect press(game, "").contains("Not saved")
+    write_file("later/other", "")
+    expect not press(game, swap).contains("Not saved")
+    expect_a_refusal("later/game", "another game has it open")
+  })
+}
+
+test "a game that began with nowhere to save never overwrites another's" with scenarios {
+  scenarios.run(main.main, autostart: false, () => {
+    early = start("--save later/game")
+    write_file("later/other", "")
+    late = start("--level 3 --save later/game")
+    saved = read_file("later/game")
+    expect press(early, swap).contains("Not saved")
+    quit(late)
+    expect press(early, "u").contains("Not saved")
+    quit(early)
+    expect saved is not none and read_file("later/game") == saved
+  })
+}
+
+test "with no home folder, she can still play" with scenarios {
+  scenarios.run(main.main, autostart: false, () => {
+    expect press(start(""), swap).contains("Not saved")
+  })
+}
