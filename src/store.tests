@@ -1,4 +1,5 @@
 // Runs the real main, once or several times over, on a simulated machine.
+import file_details
 import extra/tui
 import server/scenarios {
   HostProcess, becomes_true, main_host, read_file, run_command, start_command, wait, write_file,
@@ -167,6 +168,14 @@ test "a second game is refused, and the first plays on and saves" with scenarios
   })
 }
 
+test "a second game is refused even if it reaches the save by a link" with scenarios {
+  scenarios.run(main.main, autostart: false, () => {
+    _ = start("--save mine")
+    main_host().run_function(() => file_details.make_symlink("mine", "link"))
+    expect_a_refusal("link", "another game has it open")
+  })
+}
+
 test "of games that start together, exactly one gets the save" with scenarios {
   scenarios.run(main.main, autostart: false, () => {
     games = simulate(only: [], () => {
@@ -241,5 +250,25 @@ test "a game that began with nowhere to save never overwrites another's" with sc
 test "with no home folder, she can still play" with scenarios {
   scenarios.run(main.main, autostart: false, () => {
     expect press(start(""), swap).contains("Not saved")
+  })
+}
+
+test "a kill, a power cut or a failing disk leaves a save from before or after a key"
+    with scenarios {
+  set_time_limit(120s)
+  scenarios.run(main.main, autostart: false, () => {
+    game = start("--level 3 --save game")
+    before = read_after(game, "{swap}h")
+    simulate(() => {
+      game.type_text("\r")
+      wait(2s)
+    })
+
+    game.signal(:kill)
+    _ = game.wait_for_exit(10s)
+    again = start("--save game")
+    moves = read_after(again, "").moves
+    expect moves is 1 | 2
+    expect is_same_position(read_after(again, "u".repeat(moves - 1)), before)
   })
 }

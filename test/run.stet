@@ -1,25 +1,21 @@
 // Types into the built program, PROGRAM, on a terminal of its own, and checks what it draws.
 //
-// It solves a puzzle of the hardest level by following the hints.
+// It leaves a puzzle in progress at every level, kills the game, and then solves the hardest one by
+// following the hints.
 import exec
-import net
 import settings
 import tasks
 import extra/tui
 
-// Plays the program's output on `screen`, which is a terminal emulator, until that shows `text`.
-fn wait_for(terminal: net.Conn, edit screen: tui.Pane, text: Str) {
-  while not screen.frame(0).text().contains(text) {
-    output = tasks.limit_waits(10s, () => terminal.next()) catch _ { none }
-    _ = screen.push(output else panic("it didn't show {text}, but {screen.frame(0).text()}"))
-  }
-}
+// `screen` is a terminal emulator.
+type Running { child: exec.Child, screen: tui.Pane }
 
-fn main() {
+fn start() -> Running {
   program = settings.program("PROGRAM") else panic("PROGRAM isn't set")
   options = exec.Start {
     input: :terminal,
     output: :terminal,
+    error: :terminal,
     rows: 24,
     columns: 80,
     settings: [exec.EnvVar { name: "XDG_DATA_HOME", value: "data" }],  // not the player's own save
@@ -27,20 +23,45 @@ fn main() {
   }
 
   :started(child) = exec.start(program, options) else panic("it didn't start")
-  terminal = Exec.stream(child, :input) else panic("it has no terminal")
-  var screen = tui.Pane.new(80, 24, 0)
-  wait_for(terminal, edit screen, "Par 2")
-  terminal.add("+++++++++".bytes)
-  wait_for(terminal, edit screen, "Par 10")
-  for moves in 1..=10 {
-    terminal.add("h\r".bytes)
-    wait_for(terminal, edit screen, "Moves {moves}")
-  }
+  Running { child, screen: tui.Pane.new(80, 24, 0) }
+}
 
-  wait_for(terminal, edit screen, "Solved in 10 moves, with 10 hints")
-  terminal.add("q".bytes)
+// Types the keys, and plays the program's output on the screen until that shows `text`.
+fn Running.press(edit self, keys: Str, text: Str) {
+  terminal = Exec.stream(@child, :input) else panic("it has no terminal")
+  terminal.add(keys.bytes)
+  while not @screen.frame(0).text().contains(text) {
+    output = tasks.limit_waits(10s, () => terminal.next()) catch _ { none }
+    _ = @screen.push(output else panic("it didn't show {text}, but {@screen.frame(0).text()}"))
+  }
+}
+
+fn Running.expect_exit(edit self, code: Int) {
+  terminal = Exec.stream(@child, :input) else panic("it has no terminal")
 
   // Read to the end, since it can't end while the terminal's buffer is full.
   while tasks.limit_waits(10s, () => terminal.next()) is not none {}
-  if not exec.wait_for_end(child) is :exited(0) { panic("it didn't end cleanly") }
+  if exec.wait_for_end(@child) is :exited(actual) and actual == code { return }
+  panic("it didn't exit with {code}")
+}
+
+fn main() {
+  var first = start()
+  first.press("", "Par 2")
+  for level in 2..=10 { first.press("h\rh+", "Level {level}") }
+  first.press("", "Moves 0")
+  first.press("h\r", "Moves 1")
+
+  var second = start()
+  second.press("", "has it open")
+  second.expect_exit(1)
+
+  _ = exec.stop(first.child, :kill, 5s)
+  var third = start()
+  third.press("", "Par 10")
+  for moves in 2..=10 { third.press("h\r", "Moves {moves}") }
+  third.press("", "Solved in 10 moves, with 10 hints")
+  third.press("{"-".repeat(9)}h\r", "Solved in 2 moves, with 2 hints")
+  third.press("q", "")
+  third.expect_exit(0)
 }
