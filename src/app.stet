@@ -1,7 +1,7 @@
 // What the player has selected, and what she can do. This module knows nothing about keys or the
 // screen.
 import random { Rng }
-import ./attempt { Attempt }
+import ./attempt { Attempt, Standing }
 import ./game { Game }
 import ./levels { Level }
 import ./necklace
@@ -81,6 +81,7 @@ spec fn App.is_fresh(self) -> Bool {
     and @game().moves.is_empty()
     and @attempt.hint is none
     and @attempt.hints_used == 0
+    and @attempt.best == :untouched
 }
 
 pub fn App.new(level: Level, take rng: Rng) -> App {
@@ -117,8 +118,33 @@ pub fn App.attempt_at(self, level: Level) -> read Attempt? {
 
 pub fn App.finished_at(self, level: Level) -> Counts { @finished.get(level) else Counts {} }
 
+spec fn one_if(is_so: Bool) -> Int {
+  if is_so { 1 } else { 0 }
+}
+
+// What `counts` has to return, in numbers that can't overflow.
+spec data Score { solved: Int, at_par: Int, perfect: Int, given_up: Int }
+
+spec fn App.score(self, level: Level) -> Score {
+  over = @finished_at(level)
+  best = @attempt_at(level)?.best else :untouched
+  Score {
+    solved: over.solved + one_if(best is :over_par | :at_par | :perfect),
+    at_par: over.at_par + one_if(best is :at_par | :perfect),
+    perfect: over.perfect + one_if(best is :perfect),
+    given_up: over.given_up,
+  }
+}
+
 // Returns her record at a level, in which a puzzle counts from the moment that it's won.
 pub fn App.counts(self, level: Level) -> Counts {
+  claim @score(level) == Score {
+    solved: result.solved,
+    at_par: result.at_par,
+    perfect: result.perfect,
+    given_up: result.given_up,
+  }
+
   @finished_at(level).plus(counts_for(@attempt_at(level)?.best else :untouched))
 }
 
@@ -133,6 +159,16 @@ spec fn App.has_come_from(self, before: App) -> Bool {
         or (level == @level and before.attempt_at(level) is none)
     }
   }
+}
+
+// The win on the screen adds one to each count that it earns and that the puzzle hadn't earned yet.
+spec fn App.has_scored(self, earlier_best: Standing, was: Score, now: Score) -> Bool {
+  is_at_par = @game().moves.size == @game().puzzle.solution.size
+  is_perfect = is_at_par and @attempt.hints_used == 0
+  now.solved == was.solved + one_if(earlier_best is :untouched | :begun)
+    and now.at_par == was.at_par + one_if(is_at_par and earlier_best is not :at_par | :perfect)
+    and now.perfect == was.perfect + one_if(is_perfect and earlier_best is not :perfect)
+    and now.given_up == was.given_up
 }
 
 pub fn App.act(edit self, action: Action) {
@@ -209,6 +245,29 @@ pub fn App.act(edit self, action: Action) {
 
   claim if action is :harder | :easier and @level == old @level { identical(self, old self) }
 
+  // Only a swap that wins changes her record, and only at its own level.
+  claim every level: Level {
+    if action is :apply
+        and level == @level
+        and @game().is_won()
+        and not (old self).game().is_won() {
+      @has_scored(old @attempt.best, (old self).score(level), @score(level))
+    } else {
+      @score(level) == (old self).score(level)
+    }
+  }
+
+  // A puzzle remembers that it was begun, and its best win, so it can't be counted again.
+  claim if not deals(action) {
+    @attempt.best.is_at_least(old @attempt.best)
+      and (@attempt.best == old @attempt.best or @attempt.best == @attempt.standing())
+  }
+
+  // After a hint, nothing that she does makes a puzzle perfect.
+  claim every level: Level {
+    if old @attempt.hints_used > 0 { @score(level).perfect == (old self).score(level).perfect }
+  }
+
   match action {
     :help => @dialog = :help
     :record => @dialog = :record
@@ -239,6 +298,7 @@ pub fn App.act(edit self, action: Action) {
 pub fn App.go_to(edit self, level: Level) {
   claim @level == level
   claim if level == old @level { identical(self, old self) } else { @has_come_from(old self) }
+  claim every other: Level { @score(other) == (old self).score(other) }
 
   if level == @level { return }
   next = @waiting.swap_remove(level) else Attempt.new(levels.deal(level, edit @rng))
@@ -250,6 +310,11 @@ pub fn App.go_to(edit self, level: Level) {
 // She has been asked, and has said yes.
 pub fn App.give_up(edit self) {
   require @attempt.best is :begun
+  claim @level == old @level and @is_fresh() and @waiting == old @waiting and @dialog is none
+  claim every level: Level {
+    was = (old self).score(level)
+    @score(level) == if level == @level { Score { ..was, given_up: was.given_up + 1 } } else { was }
+  }
 
   @finished[@level] = @finished_at(@level).plus(Counts { given_up: 1 })
   @deal()
@@ -318,8 +383,10 @@ fn App.go_to_next_fit(edit self) {
 }
 
 fn App.apply(edit self) {
+  proved require not @game().is_won()
+
   if not @attempt.play(@selected) { return }
-  @selected.at = @selected.landing(@game().beads)
+  @selected.at = @selected.landing(@attempt.game.beads)
 }
 
 fn App.undo(edit self) {

@@ -14,11 +14,35 @@ pub type Attempt {
   pub readonly hint: Hint? = none,
   pub readonly hints_used: Size = 0,
   // The most that she has ever reached in this puzzle.
-  pub readonly best: Standing = :untouched,
+  pub readonly best: Standing,
 }
   claim if @hint is some(hint) { @game.is_right(hint) }
+  claim @game.stops_at_a_win()
+  claim @best.is_at_least(standing_of(@game, @hints_used))
+  claim if @hint is not none { @hints_used >= 1 and not @game.is_won() }
+  claim if @best is :at_par {
+    @hints_used >= if @hint is none { 1 } else { 2 }
+  }
 
-pub fn Attempt.new(take puzzle: Puzzle) -> Attempt { Attempt { game: Game.new(puzzle) } }
+fn standing_of(game: Game, hints_used: Size) -> Standing {
+  if not game.is_won() {
+    return if game.moves.is_empty() and hints_used == 0 { :untouched } else { :begun }
+  }
+
+  if game.moves.size > game.puzzle.par() { return :over_par }
+  if hints_used > 0 { :at_par } else { :perfect }
+}
+
+fn Standing.or_better(self, other: Standing) -> Standing {
+  if other.is_at_least(self) { other } else { self }
+}
+
+pub fn Attempt.new(take puzzle: Puzzle) -> Attempt {
+  claim if puzzle.solution.size > 0 { result.best == :untouched }
+
+  game = Game.new(puzzle)
+  Attempt { best: standing_of(game, 0), game }
+}
 
 // Returns none if no way of playing could have left it like this.
 pub fn Attempt.resume(
@@ -27,34 +51,33 @@ pub fn Attempt.resume(
   has_hint: Bool,
   best: Standing,
 ) -> Attempt? {
+  proved require game.stops_at_a_win()
+
+  // Whatever play can leave is taken back.
+  claim every left: Attempt {
+    if (left.game, left.hints_used, left.hint is not none, left.best)
+        == (game, hints_used, has_hint, best) {
+      result is not none
+    }
+  }
+
   // A win is only at par, and not perfect, after a hint. That hint was for an earlier necklace.
   needed = (if best is :at_par { 1 } else { 0 }) + (if has_hint { 1 } else { 0 })
   if hints_used < needed or (has_hint and game.is_won()) { return none }
-
-  attempt = Attempt { hint: if has_hint { game.hint() } else { none }, game, hints_used, best }
-  if best.is_at_least(attempt.standing()) { attempt } else { none }
+  if not best.is_at_least(standing_of(game, hints_used)) { return none }
+  Attempt { hint: if has_hint { game.hint() } else { none }, game, hints_used, best }
 }
 
 // Returns what the moves on the screen and the hints so far are worth, whatever she did earlier.
-pub fn Attempt.standing(self) -> Standing {
-  if not @game.is_won() {
-    return if @game.moves.is_empty() and @hints_used == 0 { :untouched } else { :begun }
-  }
-
-  if @game.moves.size > @game.puzzle.par() { return :over_par }
-  if @hints_used > 0 { :at_par } else { :perfect }
-}
-
-fn Attempt.raise_best(edit self) {
-  now = @standing()
-  if now.is_at_least(@best) { @best = now }
-}
+pub fn Attempt.standing(self) -> Standing { standing_of(@game, @hints_used) }
 
 // Returns false if the move can't be played.
 pub fn Attempt.play(edit self, move: Move) -> Bool {
+  proved require not @game.is_won()
+
   if not @game.play(move) { return false }
   @hint = none
-  @raise_best()
+  @best = @best.or_better(standing_of(@game, @hints_used))
   true
 }
 
@@ -70,7 +93,7 @@ pub fn Attempt.take_hint(edit self) -> Move {
   if @hint is none {
     @hint = @game.hint()
     @hints_used += 1
-    @raise_best()
+    @best = @best.or_better(:begun)
   }
 
   @hint?.move else panic("a game that isn't won has a hint")

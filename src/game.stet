@@ -23,6 +23,11 @@ pub type Game {
 
 spec fn Game.beads_after(self, spent: Int) -> Beads { @earlier.get(spent) else @beads }
 
+// No move was made after a win.
+pub spec fn Game.stops_at_a_win(self) -> Bool {
+  every beads in @earlier { not is_turn(beads, @puzzle.target) }
+}
+
 // After `spent` moves, the necklace is within the limit, it can still be solved, and there's no way
 // to finish under par.
 spec fn is_fair(puzzle: Puzzle, beads: Beads, spent: Int) -> Bool {

@@ -39,6 +39,10 @@ Refused is Shown {
 }
 
 fn Sitting.start(options: Options) -> Sitting {
+  // A save that's refused is left as it was, and practice doesn't open one.
+  claim io.save never called
+  claim if options.seed is not none { Store.open never called }
+
   first_level = options.level else 1
   if options.seed is some(seed) {
     return Sitting { app: App.new(first_level, random.new(seed)) }

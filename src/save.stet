@@ -92,7 +92,9 @@ pub fn restore(contents: [u8], take rng: Rng) -> App {
   }
 
   var attempts = Map<Level, Attempt>(), finished = Map<Level, Counts>()
-  for level in 1..=levels.last_level {
+  for level in 1..levels.last_level + 1 {
+    invariant every at, kept in attempts { levels.suits(at, kept.game.puzzle) }
+
     (counts, attempt) = save.levels[level - 1].restore(level, level == save.level) catch flaw {
       fail Damaged { reason: "level {level} has {flaw.message}" }
     }
@@ -105,6 +107,8 @@ pub fn restore(contents: [u8], take rng: Rng) -> App {
 }
 
 fn SavedLevel.restore(self, level: Level, is_open: Bool) -> (Counts, Attempt?) {
+  claim if succeeds and result.1 is some(attempt) { levels.suits(level, attempt.game.puzzle) }
+
   if not (@perfect <= @at_par <= @solved <= max_count and @given_up <= max_count) {
     fail Flaw.bad_counts
   }
@@ -122,12 +126,16 @@ fn SavedLevel.restore(self, level: Level, is_open: Bool) -> (Counts, Attempt?) {
 }
 
 fn SavedPuzzle.restore(self, level: Level) -> Attempt {
+  claim if succeeds { levels.suits(level, result.game.puzzle) }
+
   puzzle = @recognize(level) else fail Flaw.unfit
   if puzzle.par() != @par { fail Flaw.false_par }
   if @hints_used > max_count { fail Flaw.bad_counts }
 
   var game = Game.new(puzzle)
   for move in @moves {
+    invariant game.stops_at_a_win() and levels.suits(level, game.puzzle)
+
     if game.is_won() or not game.play(move) { fail Flaw.illegal_move }
   }
 
