@@ -102,6 +102,11 @@ pub fn recognize(level: Level, rules: Rules, start: Beads, target: Beads) -> Puz
   wanted = difficulty(level)
   if not wanted.could_draw(rules, start, target) { return none }
 
+  // The full search is slow if the target is far away or out of reach. At par, these two meet.
+  near = Set.of(search.necklaces_at_distance(rules, start, wanted.par / 2))
+  far = search.necklaces_at_distance(rules, target, wanted.par - wanted.par / 2)
+  if not far.any(beads => near.has(beads)) { return none }
+
   puzzle = try Puzzle.of(rules, start, target)
   if puzzle.par() == wanted.par and is_varied(puzzle) { puzzle } else { none }
 }
@@ -117,6 +122,7 @@ fn Difficulty.could_draw(self, rules: Rules, start: Beads, target: Beads) -> Boo
     and Set.of(sides).size == sides.size
     and (sides + [start, target]).all(beads => beads.all(bead => all_colors[..@colors].has(bead)))
     and min(start.size, target.size) >= min_beads
+    and max(start.size, target.size) <= @max_beads
     and [start.size, target.size].any(size => @max_beads - 3 <= size < @max_beads)
 }
 
