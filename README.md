@@ -5,8 +5,10 @@ the other, such as red and blue for a single green, or back again. Rules match a
 turned copy of the target wins, and par is the true shortest solution.
 
     stet build
-    tmp/main                       # starts at level 1
-    tmp/main --level 5 --seed 7    # starts at level 5, with the same puzzles each time
+    tmp/main                       # carries on where you stopped
+    tmp/main --level 5             # goes from there to level 5
+    tmp/main --save FILE           # uses another save
+    tmp/main --level 5 --seed 7    # practice: the same puzzles each time, and no save
 
 It needs a UTF-8 terminal of at least 74 by 20, and the beads grow with the window. Every bead
 carries its letter, so it can be played without color.
@@ -20,14 +22,28 @@ carries its letter, so it can be played without color.
 | u or Backspace | Undo, which is free |
 | r | Restart the puzzle |
 | h | Hint: select the first move of a shortest route |
-| n | New puzzle, or the next level after a win |
-| + - | A harder or an easier puzzle |
+| n | New puzzle, or the next level after a win. It asks before you give up one that you've begun |
+| + - | A harder or an easier level. Each level keeps its puzzle until you come back |
+| p | Your record: solved, at par, perfect and given up, for each level |
 | ? | Help |
 | q | Quit |
 
 A rule is read clockwise from the arrow, in whichever direction matches there. Dots mark the other
 places where the chosen rule fits, and ticks mark the rules that fit at the arrow. The ten levels go
 from par 2, with two rules and up to six beads, to par 10, with five rules and up to ten beads.
+
+A win is perfect if it's at par and you took no hint in that puzzle before it. Each puzzle counts
+once in your record, by its best win.
+
+## The save
+Every change is saved in `~/.local/share/necklace/save.json`, or in
+`$XDG_DATA_HOME/necklace/save.json` if that variable is set. On Windows it's under `%LOCALAPPDATA%`.
+An empty file beside the save, with `.lock` added to its name, keeps a second game out. It stays
+there afterward, and does no harm.
+
+If the save is in use, can't be read or holds what play couldn't have produced, the game says why,
+leaves it alone and exits with 1. Move it away to start as a new player. If saving fails, you play
+on, and the screen says "Not saved" until a later change is saved.
 
 ## What's proved
 These hold for any rules, necklaces and length limit.
@@ -43,8 +59,8 @@ These hold for any rules, necklaces and length limit.
   that can't be played changes nothing.
 - Undo leaves the necklace and the count of moves as they were before the move. Restart gives back
   the same puzzle's start, with no moves.
-- Moving the cursor, picking a rule, taking a hint, and opening or closing the help leave your
-  puzzle, necklace and moves alone. The cursor is always on a bead.
+- Moving the cursor, picking a rule, taking a hint, and opening or closing the help or the record
+  leave your puzzle, necklace and moves alone. The cursor is always on a bead.
 - Until you've won, you can select any move. The cursor and the choice of rule each step one place
   either way round their loop, and any rule can be picked by its number.
 - The places that are worked out for the dots and Tab are exactly those where the rule can be played.
@@ -52,15 +68,25 @@ These hold for any rules, necklaces and length limit.
   back. Only a new puzzle clears the count, so restarting doesn't. Of the actions, only asking for
   a puzzle, or for a hint that's counted, searches for a route.
 - Asking for a new puzzle goes up a level after any win, even one over par, as far as level 10.
-  Without a win it keeps the level.
+  Without a win on the screen it keeps the level.
+- Going to another level changes nothing in your record, or in any puzzle that doesn't stand won.
+  One that does is dropped. A level deals a fresh puzzle only if it has none waiting.
+- Once you've made a swap or taken a hint in a puzzle, and until you first win it, asking for a new
+  one only opens the question. Giving up adds one to that level's count, and changes no other.
+- Apart from that, only a winning swap changes your record. It adds one to each count that the win
+  earns and that the puzzle hadn't earned before. After a hint, no swap makes that puzzle perfect.
+- Starting the game never writes to a save before it has been accepted, and practice doesn't open
+  one.
 
-These hold for each puzzle that's dealt, at any level and from any seed.
+These hold for each puzzle that's dealt, at any level and from any seed, and for each one that's
+read from a save, whatever the file holds.
 - It has the par, the number of rules and the length limit that the table of levels gives.
 - Both necklaces have at least four beads and two colors, and there are at least three opening moves.
 - Some shortest solution uses two or more rules, and leaves out at most one.
 
 Dealing ensures the colors, the opening moves and the use of rules by checking each puzzle, and
-drawing another if it falls short. The proof is that none gets past that check.
+drawing another if it falls short. Reading a save makes the same check. The proof is that none
+gets past it.
 
 ## Where the proofs stop
 They begin at an action, such as "apply" or "restart", and end at the state that it leaves. They say
@@ -77,8 +103,15 @@ and `require` lines that the compiler couldn't prove are checked at run time.
   - The hint line and the result are right after detours. Their distances come from the proved
     search, which is run on the rules and necklaces that the screen shows.
   - At levels 1 to 5, a player who has only the screen and the model makes par.
-- Which key gives which action, where Tab takes the cursor, that any key closes the help, and that
-  keys are ignored in a window that's too small.
+- Which key gives which action, where Tab takes the cursor, that any key closes a dialog, that only
+  a second n gives up, and that keys are ignored in a window that's too small.
+- The record's table and its totals, and when the result says "perfect".
+- That a save opens with the same puzzles and record, after each step of random play, and that every
+  dealt puzzle is accepted from one.
+- That a save is refused for a false par, an illegal move, impossible counts, or rules and colors
+  that its level wouldn't deal.
+- The file itself. src/store.tests runs the program on a simulated machine, with kills, power cuts,
+  a full disk and several games at once.
 - That each dot and arrow is nearest to its own bead, the colors, and the spin after a win.
 - The numbers in the table of levels, and that a seed repeats its puzzles.
 - That dealing and searching finish. Nothing bounds their time, and the screen waits for them. At
@@ -86,8 +119,8 @@ and `require` lines that the compiler couldn't prove are checked at run time.
   random detours took under a second. In the worst, a hint took 1 s at 30 moves from the target, and
   5 s at 80.
 
-The tests also compare moves, par and hints with the model, and test/run.stet solves a level 10
-puzzle in the built program.
+The tests also compare moves, par and hints with the model, and test/run.stet kills the built
+program with a puzzle at every level, starts it again and solves the one at level 10.
 
 ## Where things are
 | In src/ | What it has |
@@ -95,7 +128,9 @@ puzzle in the built program.
 | necklace, rules | Loops of beads, and what a move does |
 | search | The search from both ends |
 | puzzle, levels | Puzzles with their par, and how they're dealt |
-| game, app | One attempt, and the cursor and actions around it |
+| game, attempt | A puzzle's moves, and its hints and best win |
+| app, record | Each level's puzzle and counts, and the cursor and actions around them |
+| save, store | What a save holds and how it's checked, and its file and lock |
 | keys, view, ring, paint | The keys and the screen |
 | proofs/ | The lemmas behind the claims |
 | model.tests, screen.tests | The slow model, and the reader of the screen, which call none of the program's code |
