@@ -184,7 +184,11 @@ test "of games that start together, exactly one gets the save" with scenarios {
       started
     })
 
-    wait(2s)  // A simulation may have resumed them late.
+    // The simulation may have paused a game for seconds, so let each one finish starting.
+    for game in games {
+      expect becomes_true(1m, () => game.exit_code() is not none or shown(game).contains("Moves"))
+    }
+
     expect games.count(game => game.exit_code() == 1) == 2
     expect games.count(game => shown(game).contains("Moves")) == 1
   })
