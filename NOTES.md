@@ -1,8 +1,9 @@
 # Notes
 
 ## Open questions about the spec
-- Should `--save` make FILE's folder if it's missing? It doesn't, since that may be a typo or a disk
-  that isn't mounted. The game plays on with "Not saved" until the folder is there.
+- Can a win at par be perfect if her only hint was b's free one? It can't. The ticket leaves that
+  hint out of the result's count, but it's still a hint, so rule 9 applies. Such a win shows no
+  hints, and counts as at par. A puzzle that was perfect already stays so.
 
 ## What must always hold
 1. Every puzzle that I'm dealt can be solved, and no move of mine can make it unsolvable.
@@ -19,6 +20,10 @@
 9. No puzzle counts twice, and none is perfect if I took a hint in it before making par.
 10. However the game is stopped, my save still opens, and a saved puzzle keeps every rule that a new
     one does.
+11. b takes back no more than it has to: I can still make par from where it leaves me, and couldn't
+    after the move that I made next.
+12. The moves that stay after b are the ones that I made, and undo goes back through them to the
+    start.
 
 ## Other rules that a player would notice
 - A flipped necklace doesn't win, and rules are read clockwise only.
@@ -29,6 +34,9 @@
 - Making a swap and then swapping back costs two moves. Only undo and restart give moves back.
 - A hint costs no move, but the result says how many she took. Asking again before the necklace
   changes doesn't count, and restarting doesn't clear the count.
+- b works only while the win on the screen is over par, whatever her best win was. It gives the hint
+  for the necklace that it goes back to. That hint isn't in the result's count, and nor is h before
+  the necklace changes, even after a visit to another level or in the next run. Later hints are.
 - A hint says so when par is out of reach without undoing. The screen gives no notice of a slow one.
 - After a win she can undo or restart, but can't swap. Any win opens the next level, even one that's
   over par, and level 10 repeats with new puzzles.
@@ -47,6 +55,7 @@
   includes an empty file, and a count of over a trillion.
 - If the save's folder can't be written at the start, or there's no home folder, the game starts
   with "Not saved". It never overwrites what another game has saved in the meantime.
+- `--save` doesn't make FILE's folder. The game plays on with "Not saved" until the folder is there.
 - Letter keys are lower case only, so they do nothing with Caps Lock on.
 - While the window is too small to show the game, its keys are ignored, except for quitting.
 - The result's list of the rules that she used is cut short if it doesn't fit on its line.
