@@ -112,3 +112,15 @@ pub fn Game.hint(self) -> Hint? {
   route = found else never
   Hint { move: try route.first(), moves_left: route.size }
 }
+
+// Returns how many moves she made before the first one that put par out of reach, or all of them if
+// none did. It works forward, so it makes no search from far away, however long her detour was.
+pub fn Game.moves_on_par(self) -> Size {
+  for spent in 0..@moves.size {
+    after = @earlier.get(spent + 1) else @beads
+    route = search.shortest_route(@puzzle.rules, after, @puzzle.target) else never
+    if spent + 1 + route.size > @puzzle.par() { return spent }
+  }
+
+  @moves.size
+}

@@ -63,3 +63,32 @@ test "after any detour, hints win in as few moves as a plain search" (seed: u64)
 
   expect game.is_won() and game.moves.size >= game.puzzle.par()
 }
+
+test "par is lost at the first mistake, even one that takes her no farther from the target" {
+  var game = Game.new(puzzle_of("R=G G=B R=B B=Y P=R", 1, "P", "Y"))
+  expect game.moves_on_par() == 0
+  for rule in [4, 0, 1, 3] {
+    expect game.play(Move { rule, at: 0 }) and game.moves_on_par() == 1
+  }
+
+  expect game.is_won() and game.puzzle.par() == 3
+}
+
+test "par is lost where a plain search says, whichever shortest route she was on" (seed: u64) {
+  set_time_limit(120s)
+  var rng = random.new(seed)
+  var game = dealt(edit rng)
+  var words: List<Text> = [letters(game.beads)]
+  for _ in 0..rng.below(8) {
+    if rng.chance(0.5) and game.hint() is some(hint) {
+      expect game.play(hint.move)
+    } else {
+      _ = play_at_random(edit game, edit rng)
+    }
+
+    words.push(letters(game.beads))
+  }
+
+  mistake = world_of(game.puzzle.rules).first_mistake(words, letters(game.puzzle.target))
+  expect game.moves_on_par() == (mistake else game.moves.size)
+}

@@ -73,3 +73,14 @@ pub fn random_world(edit rng: Rng) -> World {
 
   World { rules: rules.join(" "), max_beads: rng.between(1, 6) }
 }
+
+// `words` has the start, and then the necklace after each move. Returns how many moves came before
+// the first one that put par out of reach, or none if none did.
+pub fn World.first_mistake(self, words: [Text], target: Str) -> Size? {
+  distances = @distances(target)
+  for moves in 1..words.size {
+    if moves + distances[words[moves]] > distances[words[0]] { return moves - 1 }
+  }
+
+  none
+}
