@@ -23,6 +23,7 @@ pub type Action =
   | apply
   | undo
   | restart
+  | rewind
   | hint
   | next_puzzle
   | harder
@@ -273,6 +274,7 @@ pub fn App.act(edit self, action: Action) {
     :record => @dialog = :record
     :undo => @undo()
     :restart => while not @game().moves.is_empty() { @undo() }
+    :rewind => if @attempt.can_rewind() { (@selected, @spin_step) = (@attempt.rewind(), 0) }
     :next_puzzle if @attempt.best is :begun => @dialog = :give_up
     :next_puzzle => if @game().is_won() and @level < levels.last_level {
       @go_to(@level + 1)

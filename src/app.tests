@@ -81,6 +81,34 @@ test "a win that's over par opens the next level too" {
   expect after(won + [each(Action.undo, :restart), :next_puzzle]).level == 1
 }
 
+const win_over_par: List<Action> = [:clockwise, :apply, :apply] + win
+
+test "a rewind selects a hint that isn't counted, though later ones are" {
+  back = win_over_par + [:rewind]
+  expect after(back).game() == after([]).game() and after(back).selected == Move { rule: 0, at: 3 }
+  expect after(back).attempt.hint == after([:hint]).attempt.hint
+  expect after(back).attempt.hints_used == 2
+  expect after(back + [:clockwise, :harder, :easier, :hint]).attempt.hints_used == 2
+  expect after(back + [:apply, :hint]).attempt.hints_used == 3
+  expect after(back + [:apply, :undo, :hint]).attempt.hints_used == 3
+}
+
+test "a rewind does nothing without a win over par on the screen" {
+  cases: List<List<Action>> = [[], [:clockwise, :apply], win, win_over_par + [:undo]]
+  for actions in cases {
+    (before, now) = (after(actions), after(actions + [:rewind]))
+    expect now.attempt == before.attempt and now.selected == before.selected
+  }
+}
+
+test "a win after a rewind spins again" {
+  var app = after(win_over_par)
+  while app.is_spinning() { app.advance_spin() }
+  app.act(:rewind)
+  for action in win { app.act(action) }
+  expect app.is_spinning()
+}
+
 test "the level can be changed by hand, as far as the first and the last" {
   expect after([:harder]).level == 2 and after([:harder, :easier]).level == 1
   expect after([:easier]).game() == after([]).game()

@@ -13,24 +13,29 @@ pub type Attempt {
   // It's forgotten as soon as the necklace changes.
   pub readonly hint: Hint? = none,
   pub readonly hints_used: Size = 0,
+  // A rewind has given her a hint. That isn't in `hints_used`, but no win after it is perfect.
+  pub readonly had_free_hint: Bool = false,
   // The most that she has ever reached in this puzzle.
   pub readonly best: Standing,
 }
   claim if @hint is some(hint) { @game.is_right(hint) }
   claim @game.stops_at_a_win()
-  claim @best.is_at_least(standing_of(@game, @hints_used))
-  claim if @hint is not none { @hints_used >= 1 and not @game.is_won() }
-  claim if @best is :at_par {
+  claim @best.is_at_least(standing_of(@game, @hints_used, @had_free_hint))
+  claim if @had_free_hint { @best.is_at_least(:over_par) }
+  claim if @hint is some(hint) {
+    not @game.is_won() and (@hints_used >= 1 or (@had_free_hint and @game.makes_par_by(hint)))
+  }
+  claim if @best is :at_par and not @had_free_hint {
     @hints_used >= if @hint is none { 1 } else { 2 }
   }
 
-fn standing_of(game: Game, hints_used: Size) -> Standing {
+fn standing_of(game: Game, hints_used: Size, had_free_hint: Bool) -> Standing {
   if not game.is_won() {
     return if game.moves.is_empty() and hints_used == 0 { :untouched } else { :begun }
   }
 
   if game.moves.size > game.puzzle.par() { return :over_par }
-  if hints_used > 0 { :at_par } else { :perfect }
+  if hints_used > 0 or had_free_hint { :at_par } else { :perfect }
 }
 
 fn Standing.or_better(self, other: Standing) -> Standing {
@@ -41,13 +46,14 @@ pub fn Attempt.new(take puzzle: Puzzle) -> Attempt {
   claim if puzzle.solution.size > 0 { result.best == :untouched }
 
   game = Game.new(puzzle)
-  Attempt { best: standing_of(game, 0), game }
+  Attempt { best: standing_of(game, 0, had_free_hint: false), game }
 }
 
 // Returns none if no way of playing could have left it like this.
 pub fn Attempt.resume(
   take game: Game,
   hints_used: Size,
+  had_free_hint: Bool,
   has_hint: Bool,
   best: Standing,
 ) -> Attempt? {
@@ -55,21 +61,31 @@ pub fn Attempt.resume(
 
   // Whatever play can leave is taken back.
   claim every left: Attempt {
-    if (left.game, left.hints_used, left.hint is not none, left.best)
-        == (game, hints_used, has_hint, best) {
+    if (left.game, left.hints_used, left.had_free_hint, left.hint is not none, left.best)
+        == (game, hints_used, had_free_hint, has_hint, best) {
       result is not none
     }
   }
 
-  // A win is only at par, and not perfect, after a hint. That hint was for an earlier necklace.
-  needed = (if best is :at_par { 1 } else { 0 }) + (if has_hint { 1 } else { 0 })
-  if hints_used < needed or (has_hint and game.is_won()) { return none }
-  if not best.is_at_least(standing_of(game, hints_used)) { return none }
-  Attempt { hint: if has_hint { game.hint() } else { none }, game, hints_used, best }
+  if has_hint and game.is_won() { return none }
+  if not best.is_at_least(standing_of(game, hints_used, had_free_hint)) { return none }
+
+  hint = if has_hint { game.hint() } else { none }
+  if had_free_hint {
+    // A hint is only free after a win, and where she can still make par.
+    if not best.is_at_least(:over_par) { return none }
+    if hints_used == 0 and hint is some(free) and not game.makes_par_by(free) { return none }
+  } else {
+    // A win is only at par, and not perfect, after a hint. That hint was for an earlier necklace.
+    needed = (if best is :at_par { 1 } else { 0 }) + (if has_hint { 1 } else { 0 })
+    if hints_used < needed { return none }
+  }
+
+  Attempt { game, hint, hints_used, had_free_hint, best }
 }
 
 // Returns what the moves on the screen and the hints so far are worth, whatever she did earlier.
-pub fn Attempt.standing(self) -> Standing { standing_of(@game, @hints_used) }
+pub fn Attempt.standing(self) -> Standing { standing_of(@game, @hints_used, @had_free_hint) }
 
 // Returns false if the move can't be played.
 pub fn Attempt.play(edit self, move: Move) -> Bool {
@@ -77,7 +93,7 @@ pub fn Attempt.play(edit self, move: Move) -> Bool {
 
   if not @game.play(move) { return false }
   @hint = none
-  @best = @best.or_better(standing_of(@game, @hints_used))
+  @best = @best.or_better(standing_of(@game, @hints_used, @had_free_hint))
   true
 }
 
@@ -96,5 +112,18 @@ pub fn Attempt.take_hint(edit self) -> Move {
     @best = @best.or_better(:begun)
   }
 
+  @hint?.move else panic("a game that isn't won has a hint")
+}
+
+pub fn Attempt.can_rewind(self) -> Bool { @standing() is :over_par }
+
+// Goes back to where she lost par, and returns the move of the free hint that she gets there.
+pub fn Attempt.rewind(edit self) -> Move {
+  proved require @can_rewind()
+
+  kept = @game.moves_on_par()
+  while @game.moves.size > kept { _ = @game.undo() }
+  @hint = @game.hint()
+  @had_free_hint = true
   @hint?.move else panic("a game that isn't won has a hint")
 }

@@ -1,6 +1,7 @@
 import ./fixtures { puzzle_of }
 
-// Each letter is a step: d is a detour and back, w is the short way, h a hint and r a restart.
+// Each letter is a step: d is a detour and back, w is the short way, h a hint, b a rewind and r a
+// restart.
 fn best_after(steps: Str) -> Standing {
   var attempt = Attempt.new(puzzle_of("RB=G GG=Y", 5, "BGPR", "YP"))
   for step in steps.bytes {
@@ -8,6 +9,7 @@ fn best_after(steps: Str) -> Standing {
       'd' => for _ in 0..2 { expect attempt.play(Move { rule: 0, at: 1 }) }
       'w' => for move in copy attempt.game.puzzle.solution { expect attempt.play(move) }
       'h' => _ = attempt.take_hint()
+      'b' => _ = attempt.rewind()
       else => while attempt.undo() is not none {}
     }
   }
@@ -30,4 +32,10 @@ test "a later win can raise a puzzle's standing, and nothing lowers it" {
   expect best_after("dwrw") == :perfect and best_after("dwrhw") == :at_par
   expect best_after(each("wr", "wrh", "wrhw", "wrdw")) == :perfect
   expect best_after(each("hwrw", "hwrdw")) == :at_par
+}
+
+test "a rewind keeps her win, and after its hint a puzzle can't become perfect" {
+  expect best_after(each("dwb", "dwbdwb")) == :over_par
+  expect best_after(each("dwbw", "dwbdrw", "dwbwrw")) == :at_par
+  expect best_after(each("wrdwb", "wrdwbw")) == :perfect
 }

@@ -113,6 +113,11 @@ pub fn Game.hint(self) -> Hint? {
   Hint { move: try route.first(), moves_left: route.size }
 }
 
+// The hint's route would finish at par.
+pub fn Game.makes_par_by(self, hint: Hint) -> Bool {
+  @moves.size + hint.moves_left == @puzzle.par()
+}
+
 // Returns how many moves she made before the first one that put par out of reach, or all of them if
 // none did. It works forward, so it makes no search from far away, however long her detour was.
 pub fn Game.moves_on_par(self) -> Size {

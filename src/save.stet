@@ -27,6 +27,7 @@ data SavedPuzzle {
   hints_used: Size,
   has_hint: Bool,  // for the necklace that she has now
   best: Standing,
+  had_free_hint: Bool = false,  // Older saves don't have this.
 }
 
 Save is Json { is_saved = true }
@@ -74,6 +75,7 @@ fn saved_puzzle(attempt: Attempt) -> SavedPuzzle {
     hints_used: attempt.hints_used,
     has_hint: attempt.hint is not none,
     best: attempt.best,
+    had_free_hint: attempt.had_free_hint,
   }
 }
 
@@ -139,7 +141,7 @@ fn SavedPuzzle.restore(self, level: Level) -> Attempt {
     if game.is_won() or not game.play(move) { fail Flaw.illegal_move }
   }
 
-  Attempt.resume(game, @hints_used, @has_hint, @best) else fail Flaw.bad_history
+  Attempt.resume(game, @hints_used, @had_free_hint, @has_hint, @best) else fail Flaw.bad_history
 }
 
 fn SavedPuzzle.recognize(self, level: Level) -> Puzzle? {

@@ -26,6 +26,7 @@ const likely_actions: List<List<Action>> = [
   [:hint],
   [:undo],
   [:restart],
+  [:rewind],
   [:next_puzzle],
   [:harder],
   [:easier],
@@ -63,11 +64,26 @@ const sample = `{"level":1,"levels":[{"solved":3,"at_par":2,"perfect":1,"given_u
   + `"moves":[{"rule":1,"at":1},{"rule":0,"at":0}],"hints_used":1,"has_hint":false,`
   + `"best":"at_par"}}{}]}`.replace("\{}", idle.repeat(9))
 
-test "the sample opens, and is written back as it was" {
+test "the sample opens, and is written back as it was, with no free hint" {
   app = restore(sample, random.new(0))
   expect app.game().is_won() and app.attempt.hints_used == 1
   expect app.counts(1) == Counts { solved: 4, at_par: 3, perfect: 1, given_up: 4 }
-  expect Save.of(app).text() == "{sample}\n"
+  expect Save.of(app).text()
+    == sample.replace(`"at_par"}`, `"at_par","had_free_hint":false}`) + "\n"
+}
+
+test "the save opens after each step, when her only hints are free ones" {
+  detour: List<Action> = [:pick_rule(1), :apply, :apply]
+  short_way: List<Action> = [:apply, :pick_rule(0), :next_fit, :apply]
+  long_way = detour + short_way
+  var app = played([:clockwise])
+  for action in long_way + [:rewind] + short_way + [:restart] + long_way + [:rewind] {
+    app.act(action)
+    expect_it_to_come_back(app)
+  }
+
+  expect app.attempt.best == :at_par and app.attempt.hints_used == 0
+  expect app.attempt.hint is not none
 }
 
 fn why_refused(contents: [u8]) -> Text {
@@ -148,6 +164,18 @@ test "hints and a best result that don't go with the moves are refused" {
   }
 
   expect why_refused_with([undone]) == "it opened"
+}
+
+test "a free hint is refused before any win, or where par is out of reach" {
+  undone = (`,{"rule":0,"at":0}`, "")
+  astray = (`{"rule":0,"at":0}`, `{"rule":1,"at":1}`)
+  no_hints = (`"hints_used":1`, `"hints_used":0`)
+  free = (`"has_hint":false`, `"has_hint":true,"had_free_hint":true`)
+  never_won = (`"best":"at_par"`, `"best":"begun"`)
+  expect why_refused_with([undone, free, no_hints]) == "it opened"
+  expect why_refused_with([astray, free]) == "it opened"
+  expect why_refused_with([undone, free, never_won]).contains("hints or a best result")
+  expect why_refused_with([astray, free, no_hints]).contains("hints or a best result")
 }
 
 test "counts that play couldn't have produced are refused" {

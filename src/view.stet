@@ -191,7 +191,7 @@ fn advice(app: App) -> Text {
   }
 
   if app.attempt.hint is some(hint) and hint.move == app.selected {
-    is_on_par = app.game().moves.size + hint.moves_left == app.game().puzzle.par()
+    is_on_par = app.game().makes_par_by(hint)
     outlook = if is_on_par { "You can still make par." } else { "To make par, undo instead." }
     left = hint.moves_left.with_noun("move", "moves")
     return "Hint: use rule {hint.move.rule + 1} here, with {left} to go. {outlook}"
