@@ -9,6 +9,7 @@ pub const descriptions: List<(Text, Text)> = [
   ("Enter  Space", "make the swap in the preview"),
   ("u  Backspace", "undo, which is free"),
   ("r", "restart this puzzle"),
+  ("b", "after a win, go back to where you lost par"),
   ("h", "hint"),
   ("n", "new puzzle, or the next level after a win"),
   ("+ -", "harder or easier level, keeping this puzzle"),
@@ -36,6 +37,7 @@ pub fn action_for(key: Key) -> Action? {
     :enter | :char(' ') => :apply
     :char('u') | :backspace => :undo
     :char('r') => :restart
+    :char('b') => :rewind
     :char('h') => :hint
     :char('n') => :next_puzzle
     :char('+') | :char('=') => :harder

@@ -19,6 +19,7 @@ pub data Screen {
   // The two rows of the preview or the result, with a bare letter for each bead.
   panel: List<Text>,
   advice: Text,
+  key_line: Text,
 }
 
 pub fn read(text: Str) -> Screen {
@@ -38,6 +39,7 @@ pub fn read(text: Str) -> Screen {
     rules: read_rules(panels[2]),
     panel: lines[lines.size - 5..lines.size - 3].map(line => bare(line)),
     advice: lines[lines.size - 2].trim(),
+    key_line: lines[lines.size - 1].trim(),
   }
 }
 
@@ -67,6 +69,8 @@ pub fn Screen.chosen(self) -> Size {
 
 pub fn Screen.is_won(self) -> Bool { turns(@target.beads).has(@yours.beads) }
 
+pub fn Screen.offers(self, key: Str) -> Bool { @key_line.words().has(key) }
+
 // Returns her necklace, read clockwise from the arrow.
 pub fn Screen.ahead(self) -> Text {
   turns(@yours.beads)[@yours.arrow else panic("there's no arrow")]
@@ -76,6 +80,18 @@ pub fn Screen.ahead(self) -> Text {
 pub fn Screen.after_row(self) -> Text? {
   row = try @panel[1].strip_prefix("After [")
   row.cut(' ').0.replace("]", "")
+}
+
+// Returns the keys for a swap that gives a turned copy of `wanted`.
+pub fn Screen.keys_to_make(self, wanted: Str) -> Text {
+  for steps, word in turns(@ahead()) {
+    for rule in 0..@rules.size {
+      made = @world().swapped(rule, word) else continue
+      if turns(wanted).has(made) { return "{"d".repeat(steps)}{rule + 1}\r" }
+    }
+  }
+
+  panic("no swap gives {wanted}")
 }
 
 fn range_of(size: Size) -> List<Size> { List.filled_by(size, at => at) }

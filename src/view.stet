@@ -207,7 +207,7 @@ fn advice(app: App) -> Text {
 }
 
 fn key_line(app: App) {
-  shortcuts: List<(Str, Str)> = if app.game().is_won() {
+  var shortcuts: List<(Str, Str)> = if app.game().is_won() {
     [("n", "next puzzle"), ("u", "undo"), ("r", "restart"), ("q", "quit")]
   } else {
     [
@@ -222,6 +222,7 @@ fn key_line(app: App) {
     ]
   }
 
+  if app.attempt.can_rewind() { shortcuts.insert(1, ("b", "back to where you lost par")) }
   line(shortcuts.flat_map(((key, meaning)) => [
     Run { text: " {key} ", style: strong },
     Run { text: "{meaning} ", style: muted },

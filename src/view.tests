@@ -153,7 +153,7 @@ test "the longest title fits in the smallest window" {
 }
 
 test "nothing is cut off in the smallest window, whatever is typed" (seed: u64, choices: List<u8>) {
-  keys = ["a", "d", "w", "s", "5", "\t", "\r", "h", "h\r", "u", "r", "n", "+", "-", "?", "p"]
+  keys = ["a", "d", "w", "s", "5", "\t", "\r", "h", "h\r", "u", "r", "b", "n", "+", "-", "?", "p"]
   var app = App.new(1 + Int(seed % 10), random.new(seed)), session = ui.Session.new((74, 20))
   for choice in choices.first_items(30) {
     session.send_keys(keys[choice % keys.size])
