@@ -51,6 +51,7 @@ fn expect_the_game(seen: Screen, app: App) {
 // From here on, what's expected comes from the model and the rest of the screen, and not from the
 // program's state.
 fn expect_the_marks(seen: Screen) {
+  expect seen.offers("b") == (seen.is_won() and seen.moves > seen.par)
   ticks = seen.rules.map(rule => rule.is_ticked)
   some(arrow) = seen.yours.arrow else {
     expect seen.is_won() and not ticks.has(true)
@@ -263,6 +264,33 @@ test "after any detour, hints lead to a win, which opens the next level" (seed: 
     } else {
       "That was the last level. Press n for another like it."
     }
+}
+
+test "after any win, b goes back to the last screen from which she could make par" (seed: u64) {
+  set_time_limit(120s)
+  var rng = random.new(seed), notes = Notes {}
+  var player = Player.new(rng.between(1, levels.last_level), edit rng)
+  var seen = player.press("")
+
+  // She mostly follows the hints, so that her first mistake can come late.
+  while not seen.is_won() {
+    expect player.press("b") == seen
+    keys = if rng.chance(0.7) { "h\r" } else { "s\t\r" }
+    for key in keys.chars { seen = player.press_and_check("{key}", edit notes) }
+  }
+
+  back = player.press("b")
+  screens = notes.past + [seen]
+  lost = screens.find_where(was => was.moves + moves_left(was, was.yours.beads) > was.par) else {
+    expect back == seen
+    return
+  }
+
+  notes.has_hint = true
+  notes.expect_the_hint(back)
+  expect_the_marks(back)
+  expect back.moves == lost - 1 and back.yours.beads == screens[lost - 1].yours.beads
+  for earlier in reverse screens[..lost - 1] { expect player.press("u").yours == earlier.yours }
 }
 
 // Returns the keys for a move that the model says is on a shortest route.

@@ -106,6 +106,30 @@ test "a win is still on the screen in the next run, and counts once" with scenar
   })
 }
 
+// This was saved before there was a b. Level 1 is won, two moves over par and with no hints.
+const won_over_par = `{"level":1,"levels":[{"solved":0,"at_par":0,"perfect":0,"given_up":0,`
+  + `"puzzle":{"rules":[["GG","B"],["GRR","R"]],"max_beads":6,"start":"GRRR","target":"BRRRR",`
+  + `"par":2,"moves":[{"rule":1,"at":0},{"rule":1,"at":0},{"rule":1,"at":1},{"rule":0,"at":0}],`
+  + `"hints_used":0,"has_hint":false,"best":"over_par"}}`
+  + `,{"solved":0,"at_par":0,"perfect":0,"given_up":0}`.repeat(9)
+  + "]}"
+
+test "b works on a win that a save opens on, and the next run knows of its hint" with scenarios {
+  scenarios.run(main.main, autostart: false, () => {
+    write_file("game", won_over_par)
+    first = start("--save game")
+    expect read_after(first, "").offers("b")
+    back = read_after(first, "b")
+    first.signal(:kill)
+
+    second = start("--save game")
+    expect back.moves == 0 and read_after(second, "h") == back and counts(second, "1") == "1 0 0 0"
+    won = read_after(second, "\r1\t\r")
+    expect won.panel[0] == "Solved in 2 moves. That's par: there's no shorter way!"
+    expect counts(second, "1") == "1 1 0 0"
+  })
+}
+
 test "the save is in the usual place, unless it's practice" with scenarios {
   (variable, file) = each(
     ("TZ=UTC", "/home/ann/.local/share/necklace/save.json"),

@@ -1,7 +1,7 @@
 // Types into the built program, PROGRAM, on a terminal of its own, and checks what it draws.
 //
 // It leaves a puzzle in progress at every level, kills the game, and then solves the hardest one by
-// following the hints.
+// following the hints. It wins that again after a long detour, which b takes back.
 import exec
 import settings
 import tasks
@@ -61,6 +61,12 @@ fn main() {
   third.press("", "Par 10")
   for moves in 2..=10 { third.press("h\r", "Moves {moves}") }
   third.press("", "Solved in 10 moves, with 10 hints")
+
+  // The first Enter makes the sixth move again, and the second loses par by swapping it back.
+  third.press("uuuuu{"\r".repeat(1000)}{"h\r".repeat(5)}", "Solved in 1010 moves, with 15 hints")
+  third.press("b", "with 4 moves to go. You can still make par.")
+  third.press("h\r".repeat(4), "Solved in 10 moves, with 18 hints")
+
   third.press("{"-".repeat(9)}h\r", "Solved in 2 moves, with 2 hints")
   third.press("q", "")
   third.expect_exit(0)
