@@ -76,12 +76,19 @@ spec fn is_steered(action: Action, before: App, now: Move) -> Bool {
   }
 }
 
+// She has had a hint in this puzzle, whether or not it was counted.
+spec fn App.was_helped(self) -> Bool { @attempt.hints_used > 0 or @attempt.had_free_hint }
+
+spec fn App.is_won_over_par(self) -> Bool {
+  @game().is_won() and @game().moves.size > @game().puzzle.solution.size
+}
+
 // The puzzle is one for this level, and nothing has been played or asked for.
 spec fn App.is_fresh(self) -> Bool {
   levels.suits(@level, @game().puzzle)
     and @game().moves.is_empty()
     and @attempt.hint is none
-    and @attempt.hints_used == 0
+    and not @was_helped()
     and @attempt.best == :untouched
 }
 
@@ -165,7 +172,7 @@ spec fn App.has_come_from(self, before: App) -> Bool {
 // The win on the screen adds one to each count that it earns and that the puzzle hadn't earned yet.
 spec fn App.has_scored(self, earlier_best: Standing, was: Score, now: Score) -> Bool {
   is_at_par = @game().moves.size == @game().puzzle.solution.size
-  is_perfect = is_at_par and @attempt.hints_used == 0
+  is_perfect = is_at_par and not @was_helped()
   now.solved == was.solved + one_if(earlier_best is :untouched | :begun)
     and now.at_par == was.at_par + one_if(is_at_par and earlier_best is not :at_par | :perfect)
     and now.perfect == was.perfect + one_if(is_perfect and earlier_best is not :perfect)
@@ -195,8 +202,19 @@ pub fn App.act(edit self, action: Action) {
     @game() == (old self).game() and @attempt.hint is some(hint) and @selected == hint.move
   }
 
+  // She goes back to where she lost par, with a hint selected that still makes it.
+  spec rewinds = action is :rewind and (old self).is_won_over_par()
+  claim if rewinds {
+    @game().is_rewound_from((old self).game())
+      and @attempt.hint is some(hint)
+      and @selected == hint.move
+      and @game().moves.size + hint.moves_left == @game().puzzle.solution.size
+  }
+
+  claim if action is :rewind and not rewinds { identical(self, old self) }
+
   // Nothing else touches the game, and nor does a swap that can't be played or comes after a win.
-  claim if action is not :apply | :undo | :restart and not deals(action) {
+  claim if action is not :apply | :undo | :restart | :rewind and not deals(action) {
     @game() == (old self).game()
   }
 
@@ -217,12 +235,16 @@ pub fn App.act(edit self, action: Action) {
     @attempt.hints_used == old @attempt.hints_used + if is_new_hint { 1 } else { 0 }
   }
 
-  claim if not deals(action) and action is not :hint {
+  claim if not deals(action) {
+    @attempt.had_free_hint == (old @attempt.had_free_hint or rewinds)
+  }
+
+  claim if not deals(action) and action is not :hint and not rewinds {
     @attempt.hint == if @game().moves == (old self).game().moves { old @attempt.hint } else { none }
   }
 
   // The screen is frozen during a search, so only a new puzzle or a new hint may start one.
-  claim if not deals(action) and @attempt.hints_used == old @attempt.hints_used {
+  claim if not deals(action) and not rewinds and @attempt.hints_used == old @attempt.hints_used {
     search.shortest_route never called
   }
 
@@ -264,9 +286,9 @@ pub fn App.act(edit self, action: Action) {
       and (@attempt.best == old @attempt.best or @attempt.best == @attempt.standing())
   }
 
-  // After a hint, nothing that she does makes a puzzle perfect.
+  // After a hint, even a free one, nothing that she does makes a puzzle perfect.
   claim every level: Level {
-    if old @attempt.hints_used > 0 { @score(level).perfect == (old self).score(level).perfect }
+    if (old self).was_helped() { @score(level).perfect == (old self).score(level).perfect }
   }
 
   match action {

@@ -120,9 +120,11 @@ pub fn Attempt.can_rewind(self) -> Bool { @standing() is :over_par }
 // Goes back to where she lost par, and returns the move of the free hint that she gets there.
 pub fn Attempt.rewind(edit self) -> Move {
   proved require @can_rewind()
+  claim @game.is_rewound_from(old @game)
+  claim @hint is some(hint) and hint.move == result and @game.makes_par_by(hint)
+  claim @had_free_hint and @hints_used == old @hints_used and @best == old @best
 
-  kept = @game.moves_on_par()
-  while @game.moves.size > kept { _ = @game.undo() }
+  @game.rewind()
   @hint = @game.hint()
   @had_free_hint = true
   @hint?.move else panic("a game that isn't won has a hint")

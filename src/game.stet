@@ -37,6 +37,26 @@ spec fn is_fair(puzzle: Puzzle, beads: Beads, spent: Int) -> Bool {
     and not is_within(puzzle.rules, beads, puzzle.target, par - spent - 1)
 }
 
+spec fn Game.could_make_par_after(self, spent: Int) -> Bool {
+  is_within(@puzzle.rules, @beads_after(spent), @puzzle.target, @puzzle.solution.size - spent)
+}
+
+// This is the game as it stood earlier in `later`, with all that undo goes back through.
+spec fn Game.is_start_of(self, later: Game) -> Bool {
+  @puzzle == later.puzzle
+    and @moves.is_prefix_of(later.moves)
+    and @earlier.is_prefix_of(later.earlier)
+    and @beads == later.beads_after(@moves.size)
+}
+
+// This is `later` just before the first move that put par out of reach.
+pub spec fn Game.is_rewound_from(self, later: Game) -> Bool {
+  @is_start_of(later)
+    and @moves.size < later.moves.size
+    and (every spent in 0..=@moves.size { later.could_make_par_after(spent) })
+    and not later.could_make_par_after(@moves.size + 1)
+}
+
 // `moves_left` includes `move` itself.
 pub data Hint { move: Move, moves_left: Size }
 
@@ -115,17 +135,50 @@ pub fn Game.hint(self) -> Hint? {
 
 // The hint's route would finish at par.
 pub fn Game.makes_par_by(self, hint: Hint) -> Bool {
+  claim if @is_right(hint) { result == @could_make_par_after(@moves.size) } by {
+    spec allowed = @puzzle.solution.size - @moves.size
+    search.more_moves_will_do(@puzzle.rules, @beads, @puzzle.target, allowed, hint.moves_left - 1)
+    search.more_moves_will_do(@puzzle.rules, @beads, @puzzle.target, hint.moves_left, allowed - 1)
+  }
+
   @moves.size + hint.moves_left == @puzzle.par()
 }
 
 // Returns how many moves she made before the first one that put par out of reach, or all of them if
 // none did. It works forward, so it makes no search from far away, however long her detour was.
 pub fn Game.moves_on_par(self) -> Size {
+  claim result <= @moves.size and every spent in 0..=result { @could_make_par_after(spent) }
+  claim if result < @moves.size { not @could_make_par_after(result + 1) }
+
   for spent in 0..@moves.size {
+    invariant every done in 0..=spent { @could_make_par_after(done) }
+
     after = @earlier.get(spent + 1) else @beads
-    route = search.shortest_route(@puzzle.rules, after, @puzzle.target) else never
-    if spent + 1 + route.size > @puzzle.par() { return spent }
+    found = search.shortest_route(@puzzle.rules, after, @puzzle.target)
+    prove found is not none  // So the `never` is never reached.
+    route = found else never
+
+    allowed = @puzzle.par() - (spent + 1)
+    proof search.more_moves_will_do(@puzzle.rules, after, @puzzle.target, route.size, allowed)
+    proof search.more_moves_will_do(@puzzle.rules, after, @puzzle.target, allowed, route.size - 1)
+    if route.size > allowed { return spent }
   }
 
   @moves.size
+}
+
+// Takes back the first move that put par out of reach, and every move after it.
+pub fn Game.rewind(edit self) {
+  proved require @is_won(), @moves.size > @puzzle.solution.size
+  claim @is_rewound_from(old self)
+  claim every hint: Hint {
+    if @is_right(hint) { @makes_par_by(hint) }
+  }
+
+  kept = @moves_on_par()
+  while @moves.size > kept {
+    invariant @is_start_of(old self) and @moves.size >= kept
+
+    _ = @undo()
+  }
 }
