@@ -138,7 +138,6 @@ pub fn Game.makes_par_by(self, hint: Hint) -> Bool {
   claim if @is_right(hint) { result == @could_make_par_after(@moves.size) } by {
     spec allowed = @puzzle.solution.size - @moves.size
     search.more_moves_will_do(@puzzle.rules, @beads, @puzzle.target, allowed, hint.moves_left - 1)
-    search.more_moves_will_do(@puzzle.rules, @beads, @puzzle.target, hint.moves_left, allowed - 1)
   }
 
   @moves.size + hint.moves_left == @puzzle.par()
@@ -151,8 +150,6 @@ pub fn Game.moves_on_par(self) -> Size {
   claim if result < @moves.size { not @could_make_par_after(result + 1) }
 
   for spent in 0..@moves.size {
-    invariant every done in 0..=spent { @could_make_par_after(done) }
-
     after = @earlier.get(spent + 1) else @beads
     found = search.shortest_route(@puzzle.rules, after, @puzzle.target)
     prove found is not none  // So the `never` is never reached.
@@ -160,7 +157,6 @@ pub fn Game.moves_on_par(self) -> Size {
 
     allowed = @puzzle.par() - (spent + 1)
     proof search.more_moves_will_do(@puzzle.rules, after, @puzzle.target, route.size, allowed)
-    proof search.more_moves_will_do(@puzzle.rules, after, @puzzle.target, allowed, route.size - 1)
     if route.size > allowed { return spent }
   }
 
