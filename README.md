@@ -21,6 +21,7 @@ carries its letter, so it can be played without color.
 | Enter or Space | Make the swap that the preview shows |
 | u or Backspace | Undo, which is free |
 | r | Restart the puzzle |
+| b | After a win over par, go back to where you lost par, with a free hint |
 | h | Hint: select the first move of a shortest route |
 | n | New puzzle, or the next level after a win. It asks before you give up one that you've begun |
 | + - | A harder or an easier level. Each level keeps its puzzle until you come back |
@@ -33,7 +34,8 @@ places where the chosen rule fits, and ticks mark the rules that fit at the arro
 from par 2, with two rules and up to six beads, to par 10, with five rules and up to ten beads.
 
 A win is perfect if it's at par and you took no hint in that puzzle before it. Each puzzle counts
-once in your record, by its best win.
+once in your record, by its best win. The hint that b gives isn't in the result's count, but it's
+still a hint: a win after it can be at par, and can't be perfect.
 
 ## The save
 Every change is saved in `~/.local/share/necklace/save.json`, or in
@@ -59,14 +61,19 @@ These hold for any rules, necklaces and length limit.
   that can't be played changes nothing.
 - Undo leaves the necklace and the count of moves as they were before the move. Restart gives back
   the same puzzle's start, with no moves.
+- Going back from a win over par leaves you just before the first move that put par out of reach.
+  You can still make par from there, and couldn't after that move. The moves that stay, and the
+  necklaces that undo goes back through, are the ones that you had. The hint's move is selected.
+  Without a win over par on the screen, going back changes nothing.
 - Moving the cursor, picking a rule, taking a hint, and opening or closing the help or the record
   leave your puzzle, necklace and moves alone. The cursor is always on a bead.
 - Until you've won, you can select any move. The cursor and the choice of rule each step one place
   either way round their loop, and any rule can be picked by its number.
 - The places that are worked out for the dots and Tab are exactly those where the rule can be played.
 - A hint adds one to your count of hints, unless you've had one since a move was last made or taken
-  back. Only a new puzzle clears the count, so restarting doesn't. Of the actions, only asking for
-  a puzzle, or for a hint that's counted, searches for a route.
+  back. The one for going back adds nothing. Only a new puzzle clears the count, so restarting
+  doesn't. Of the actions, only going back, or asking for a puzzle or for a hint that's counted,
+  searches for a route.
 - Asking for a new puzzle goes up a level after any win, even one over par, as far as level 10.
   Without a win on the screen it keeps the level.
 - Going to another level changes nothing in your record, or in any puzzle that doesn't stand won.
@@ -74,7 +81,8 @@ These hold for any rules, necklaces and length limit.
 - Once you've made a swap or taken a hint in a puzzle, and until you first win it, asking for a new
   one only opens the question. Giving up adds one to that level's count, and changes no other.
 - Apart from that, only a winning swap changes your record. It adds one to each count that the win
-  earns and that the puzzle hadn't earned before. After a hint, no swap makes that puzzle perfect.
+  earns and that the puzzle hadn't earned before. After a hint, even a free one, no swap makes that
+  puzzle perfect.
 - Starting the game never writes to a save before it has been accepted, and practice doesn't open
   one.
 
@@ -102,12 +110,13 @@ and `require` lines that the compiler couldn't prove are checked at run time.
   - Enter gives the necklace that the After row showed, and u and r bring back the earlier ones.
   - The hint line and the result are right after detours. Their distances come from the proved
     search, which is run on the rules and necklaces that the screen shows.
+  - b is offered only on a win over par, and brings back the last necklace that could make par.
   - At levels 1 to 5, a player who has only the screen and the model makes par.
 - Which key gives which action, where Tab takes the cursor, that any key closes a dialog, that only
   a second n gives up, and that keys are ignored in a window that's too small.
 - The record's table and its totals, and when the result says "perfect".
 - That a save opens with the same puzzles and record, after each step of random play, and that every
-  dealt puzzle is accepted from one.
+  dealt puzzle is accepted from one. Also that it remembers a free hint, and that older saves open.
 - That a save is refused for a false par, an illegal move, impossible counts, or rules and colors
   that its level wouldn't deal.
 - The file itself. src/store.tests runs the program on a simulated machine, with kills, power cuts,
@@ -117,7 +126,8 @@ and `require` lines that the compiler couldn't prove are checked at run time.
 - That dealing and searching finish. Nothing bounds their time, and the screen waits for them. At
   level 10, the slowest of 8,000 deals took 0.6 s. In all but two of those puzzles, hints after long
   random detours took under a second. In the worst, a hint took 1 s at 30 moves from the target, and
-  5 s at 80.
+  5 s at 80. b only searches from necklaces on or next to a shortest route, so it took at most
+  0.03 s in 150 puzzles at level 10, and 0.1 s after a million moves.
 
 The tests also compare moves, par and hints with the model, and test/run.stet kills the built
 program with a puzzle at every level, starts it again and solves the one at level 10.
