@@ -48,47 +48,58 @@ leaves it alone and exits with 1. Move it away to start as a new player. If savi
 on, and the screen says "Not saved" until a later change is saved.
 
 ## What's proved
-These hold for any rules, necklaces and length limit.
+These hold for any rules, necklaces and length limit, within one run of the game. That a save
+carries your puzzles, hints and record unchanged into the next run is only tested.
+
+**Moves and par**
 - A move swaps one side of a rule for the other, in either direction and even across the clasp, and
   keeps within the length limit. Until you've won, no such move is refused, and after that all are.
 - You've won exactly when your necklace is a turned copy of the target.
 - Every puzzle can be solved in par, and not in fewer moves, under the limit that you have. It stays
   solvable whatever you play.
 - Your necklace is what your moves have made of the start, up to how it's turned.
-- There's a hint until you've won. It's the first move of a shortest route from your necklace, its
-  count of the moves left is exact, and it isn't kept once it's wrong.
 - Applying a move gives the necklace that was worked out for its preview, and costs one move. One
   that can't be played changes nothing.
 - Undo leaves the necklace and the count of moves as they were before the move. Restart gives back
   the same puzzle's start, with no moves.
-- Going back from a win over par leaves you just before the first move that put par out of reach.
-  You can still make par from there, and couldn't after that move. The moves that stay, and the
-  necklaces that undo goes back through, are the ones that you had. The hint's move is selected.
-  Without a win over par on the screen, going back changes nothing.
-- Moving the cursor, picking a rule, taking a hint, and opening or closing the help or the record
-  leave your puzzle, necklace and moves alone. The cursor is always on a bead.
+
+**Choosing a move**
 - Until you've won, you can select any move. The cursor and the choice of rule each step one place
   either way round their loop, and any rule can be picked by its number.
 - The places that are worked out for the dots and Tab are exactly those where the rule can be played.
+- Moving the cursor, picking a rule, taking a hint, and opening or closing the help or the record
+  leave your puzzle, necklace and moves alone. The cursor is always on a bead.
+
+**Hints and going back**
+- You can get a hint until you've won. It's the first move of a shortest route from your necklace,
+  its count of the moves left is exact, and it's dropped when you make or take back a move.
 - A hint adds one to your count of hints, unless you've had one since a move was last made or taken
-  back. The one for going back adds nothing. Only a new puzzle clears the count, so restarting
-  doesn't. Of the actions, only going back, or asking for a puzzle or for a hint that's counted,
-  searches for a route.
-- Asking for a new puzzle goes up a level after any win, even one over par, as far as level 10.
-  Without a win on the screen it keeps the level.
-- Going to another level changes nothing in your record, or in any puzzle that doesn't stand won.
-  One that does is dropped. A level deals a fresh puzzle only if it has none waiting.
+  back. Only a new puzzle clears the count, so restarting doesn't.
+- Going back from a win over par leaves you just before the first move that put par out of reach.
+  You can still make par from there, and couldn't after that move. The moves that stay, and the
+  necklaces that undo goes back through, are the ones that you had.
+- Going back selects a hint, which adds nothing to your count of hints. Without a win over par on
+  the screen, going back changes nothing.
+- Only a counted hint, going back, or asking for another puzzle or level can make you wait for the
+  search for a shortest route.
+
+**Levels and your record**
+- With a win on the screen, even one over par, asking for a new puzzle goes up a level, as far as
+  level 10. Without one, you stay at your level.
+- Going to another level leaves your record as it was, and sets your puzzle aside unchanged, unless
+  its win is on the screen. Then it's finished. A level deals a puzzle only if it has none waiting.
 - Once you've made a swap or taken a hint in a puzzle, and until you first win it, asking for a new
-  one only opens the question. Giving up adds one to that level's count, and changes no other.
+  one only asks whether to give up. Giving up adds one to that level's "given up", and no other count.
 - Apart from that, only a winning swap changes your record. It adds one to each count that the win
   earns and that the puzzle hadn't earned before. After a hint, even a free one, no swap makes that
   puzzle perfect.
-- Starting the game never writes to a save before it has been accepted, and practice doesn't open
-  one.
 
-These hold for each puzzle that's dealt, at any level and from any seed, and for each one that's
-read from a save, whatever the file holds.
-- It has the par, the number of rules and the length limit that the table of levels gives.
+**The save**
+- Practice doesn't open a save, and nothing is saved while one is being opened. That a save that's
+  damaged or in use then stops the game, and so is left alone, is only tested.
+
+**Each puzzle** that's dealt, at any level and from any seed, or read from a save, whatever it holds
+- It has the par, the number of rules and the length limit that src/levels.stet gives its level.
 - Both necklaces have at least four beads and two colors, and there are at least three opening moves.
 - Some shortest solution uses two or more rules, and leaves out at most one.
 
