@@ -51,3 +51,55 @@ save that's in use, but with only the file moved, the second game is still refus
   UTF-8, windows from 0 by 0 to 1500 by 500, and piping the program into itself.
 
 Not tried: files that the player may not write, since the review ran as root, and Windows or a Mac.
+
+## 2027-01-06, second review, at d2adf3d
+One small bug, which destroys nothing that was saved. The code is the same as in the review above,
+so its bug and its questions are still open.
+
+### Bug: with a lock file that she can't write, a second game isn't refused, and no new game saves
+Root ignores file modes, so as root, run the game without CAP_DAC_OVERRIDE.
+
+**Input.**
+1. Run `tmp/main --save s` with a new file, and leave it open.
+2. Run `chmod 400 s.lock`. The save and its folder can still be written.
+3. Run the game again in another terminal, and win level 1 with `h Enter h Enter n`.
+
+**The right answer.** The second game says why it can't use the save, and exits with 1. README.md
+and NOTES.md both say that a save that's in use is refused.
+
+**What it did.** It started, with "Not saved". Once the first game had saved a change, that win
+couldn't be saved even after the first had quit and the lock was writable again.
+
+While the lock is read-only, a game that runs alone never saves either, even with the save moved
+away. Nothing points to the lock, and README.md says that it "does no harm". Nor does the game save
+when the disk refuses locks (ENOLCK or EOPNOTSUPP from flock, injected with strace).
+
+### For the owner to decide
+- A level can deal the same puzzle again, and it then counts again. Is that "twice" under rule 9?
+  With `--seed 360`, press `n n n h Enter h Enter u`, and then n 15 times. It's the puzzle that she
+  just won with hints, with its target turned. `2 a Enter 1 d Enter` is then "A perfect win", and
+  the counts are 2, 2, 1, 0. It's rare: 10 of 1,000 seeds repeated a level 1 puzzle within 50 deals.
+- Holding n after a win gives up the puzzle that she has begun at the next level, and it can't be
+  got back. Three n's in a burst open it, ask and answer. Should the answer be another key?
+- An Enter that's typed before the game has taken the terminal is dropped, but the keys around it
+  are played. With `--seed 7`, `h Enter h Enter n n` wins level 1, but typed that early it gives the
+  puzzle up. Such an Enter arrives as Ctrl-J, which does nothing in play either.
+- If the usual save's folder has mode 755, as when she makes it by hand to restore a backup, the
+  game warns at each start that it "should be private". A refusal then prints two lines, where the
+  ticket for saves asked for one.
+
+### What was tried
+- A save, lock or folder that can't be read or written, from the start and during play. A limit on
+  file size, errors injected into writing, syncing, renaming and locking, and a kill during a save.
+  The save stayed whole each time.
+- A slow disk, with Ctrl-C behind other keys, or one of four signals while a win was being saved.
+  The win was kept. SIGTERM with a terminal that had stopped reading took 12 s, and the save opened.
+- 100 saves from random play in the build at 4f3da49, which all opened unchanged. 70 pairs of a seed
+  and a level, with seeds up to 2^64 - 1, which opened on the same puzzle as the build at e7fb380.
+- 11 necklaces of 1 to 10 beads, each resized through 1,280 windows. Both rings kept their letters
+  in order and their clasp, and no arrow or dot was hidden.
+- Starting in the background, Ctrl-Z in the help, bg, a resize while stopped, SIGTSTP, SIGSTOP, and
+  killing a stopped game. Seven settings of TERM, NO_COLOR, and odd options.
+- 19 odd keys as the answer about giving up. None gave up, though the keypad's 5 left it open.
+
+Not tried: files that another user owns, a real network disk, and Windows or a Mac.
