@@ -55,6 +55,24 @@ test "n asks before a puzzle that she has begun is given up" {
   expect counts_after(keys) == "0 0 0 1" and counts_after(keys, "Total") == "0 0 0 1"
 }
 
+test "holding n after a win keeps the next level's puzzle, and y gives it up" {
+  var keys = "+h\r-h\rh\r{"n".repeat(11)}"
+  held = screen_after(keys)
+  expect counts_after(keys, "2") == "0 0 0 0" and not held.contains("Give up")
+  kept = screen.read(held)
+  expect kept.level == 2
+    and kept.moves == 1
+    and kept.target == screen.read(screen_after("+")).target
+  keys.add("y")
+  expect screen_after(keys) == held
+  keys.add("n")
+  expect screen_after(keys).contains("Press y to give it up for a new one.")
+  keys.add("y")
+  dealt = screen.read(screen_after(keys))
+  expect dealt.level == 2 and dealt.moves == 0 and dealt.world() != kept.world()
+  expect counts_after(keys, "2") == "0 0 0 1"
+}
+
 test "n doesn't ask after a swap that couldn't be played, or about a puzzle that she has won" {
   keys = each("1\r\tw", "{short_way}u", "{short_way}rh+-")
   expect screen.read(screen_after("{keys}n")).target.beads != "BRRRR"
