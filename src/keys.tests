@@ -4,6 +4,7 @@ import extra/term_ui as ui
 import extra/tui { Mods }
 import ./app { App }
 import ./fixtures { puzzle_of }
+import ./levels
 import ./view
 
 const spellings: List<(Action, List<Text>)> = [
@@ -97,6 +98,30 @@ test "any key but n keeps a puzzle that she's asked about, and does nothing else
     expect render(edit session, edit app).contains("Give up this puzzle?")
     session.send_event(:key(key, mods))
     expect render(edit session, edit app) == before
+  }
+}
+
+// Every key that the game uses, but for y and q. A hint with its swap is there to get puzzles won.
+const other_keys: List<Text> = spellings.map(((_, ways)) => ways[0]) + ["b", "h\r"]
+
+test "without y, no keys lose a puzzle that she has begun, however long they're held" (seed: u64) {
+  set_time_limit(120s)
+  var rng = random.new(seed), session = ui.Session.new((74, 20))
+  var app = App.new(1, random.new(rng.next()))
+  session.send_keys("h+h+h--")  // Three levels start with a puzzle to lose.
+  for _ in 0..15 {
+    key = if rng.chance(0.3) { "n" } else { other_keys[rng.below(other_keys.size)] }
+    for _ in 0..rng.between(1, 4) {
+      before = copy app
+      session.send_keys(key)
+      _ = render(edit session, edit app)
+      for level in 1..=levels.last_level {
+        expect app.counts(level).given_up == 0
+        if before.attempt_at(level) is some(begun) and begun.best is :begun {
+          expect app.attempt_at(level)?.game.puzzle == begun.game.puzzle
+        }
+      }
+    }
   }
 }
 
