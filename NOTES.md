@@ -24,6 +24,7 @@
     after the move that I made next.
 12. The moves that stay after b are the ones that I made, and undo goes back through them to the
     start.
+13. Pressing n, however many times, never gives up a puzzle.
 
 ## Other rules that a player would notice
 - A flipped necklace doesn't win, and rules are read clockwise only.
@@ -44,7 +45,8 @@
   its puzzle stands won finishes that puzzle. + at level 10, - at level 1 and `--level` with the
   level that she's on don't leave it.
 - n asks first if she has ever made a swap or taken a hint in the puzzle, and has never won it. Only
-  a second n gives it up. Any other key, even q or Ctrl-Z, only keeps it. Ctrl-C quits.
+  y gives it up, and y has no other use. Any other key, even n, q or Ctrl-Z, only keeps it. Ctrl-C
+  quits.
 - A puzzle counts once, by its best win, from the moment of that win, and one that she has ever won
   is never given up. The result describes the win on the screen, which may not be her best.
 - Any key closes the help or the record, and does nothing else in the game, so q there doesn't quit.

@@ -23,7 +23,7 @@ carries its letter, so it can be played without color.
 | r | Restart the puzzle |
 | b | After a win over par, go back to where you lost par, with a free hint |
 | h | Hint: select the first move of a shortest route |
-| n | New puzzle, or the next level after a win. It asks before you give up one that you've begun |
+| n | New puzzle, or the next level after a win. It asks before you give up one that you've begun, and only y says yes |
 | + - | A harder or an easier level. Each level keeps its puzzle until you come back |
 | p | Your record: solved, at par, perfect and given up, for each level |
 | ? | Help |
@@ -124,7 +124,7 @@ and `require` lines that the compiler couldn't prove are checked at run time.
   - b is offered only on a win over par, and brings back the last necklace that could make par.
   - At levels 1 to 5, a player who has only the screen and the model makes par.
 - Which key gives which action, where Tab takes the cursor, that any key closes a dialog, that only
-  a second n gives up, and that keys are ignored in a window that's too small.
+  y gives up, and that keys are ignored in a window that's too small.
 - The record's table and its totals, and when the result says "perfect".
 - That a save opens with the same puzzles and record, after each step of random play, and that every
   dealt puzzle is accepted from one. Also that it remembers a free hint, and that older saves open.

@@ -89,16 +89,22 @@ test "a listed key only closes a dialog, however the terminal sends it" {
   }
 }
 
-test "any key but n keeps a puzzle that she's asked about, and does nothing else" (key: Key) {
+test "any key but y keeps a puzzle that she's asked about, and does nothing else" (key: Key) {
   var app = midgame(), session = ui.Session.new((80, 24))
   before = render(edit session, edit app)
   for mods in Mods.all {
-    if key == :char('n') and mods == :plain { continue }
+    if key == :char('y') and mods == :plain { continue }
     session.send_keys("n")
     expect render(edit session, edit app).contains("Give up this puzzle?")
     session.send_event(:key(key, mods))
     expect render(edit session, edit app) == before
   }
+}
+
+test "only y gives up, whatever else is typed at the question" {
+  typed = "{Char(each(u8(' ')..='~'))}"
+  kept = screen_after("n{typed}", midgame()) == screen_after("", midgame())
+  expect kept == (typed != "y")
 }
 
 // Every key that the game uses, but for y and q. A hint with its swap is there to get puzzles won.

@@ -47,7 +47,7 @@ test "n asks before a puzzle that she has begun is given up" {
   keys.add("+")
   kept = screen.read(screen_after(keys))
   expect kept.level == 1 and kept.target.beads == "BRRRR" and counts_after(keys) == "0 0 0 0"
-  keys.add("nn")
+  keys.add("ny")
   second = screen.read(screen_after(keys))
   expect second.level == 1 and second.target != kept.target and counts_after(keys) == "0 0 0 1"
   keys.add("n")

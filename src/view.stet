@@ -45,7 +45,7 @@ fn handle_keys(edit app: App) {
   ui.intercept_keys(event => {
     key = keys.plain_key(event)
     if app.dialog is some(:give_up) and event is :key(_, _) {
-      if key is some(:char('n')) { app.give_up() } else { app.close_dialog() }
+      if key is some(:char('y')) { app.give_up() } else { app.close_dialog() }
       return event is not :key(:char('c'), :ctrl)
     }
 
@@ -252,7 +252,7 @@ fn help_dialog(app: App) {
 
 fn give_up_dialog() {
   ui.dialog("give up", "Give up this puzzle?", () => {
-    ui.label("Press n again to give it up for a new one.")
+    ui.label("Press y to give it up for a new one.")
     ui.label("Any other key keeps it.")
   })
 }
