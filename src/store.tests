@@ -28,9 +28,25 @@ fn press(game: HostProcess, keys: Str) -> Text {
 
 fn read_after(game: HostProcess, keys: Str) -> Screen { screen.read(press(game, keys)) }
 
+// Returns what a game printed once it had put the terminal back.
+fn last_words(game: HostProcess) -> List<Text> {
+  (_, some(after)) =
+    game.terminal_output().cut_text("\x1b[?1049l") else panic("it didn't leave the full screen")
+
+  var pane = tui.Pane.new(200, 24, 0)
+  _ = pane.push(after.bytes)
+  pane.frame(0).text().trim().lines().map(line => "{line}")
+}
+
 fn quit(game: HostProcess) {
   game.type_text("q")
-  expect game.wait_for_exit(5s) == 0
+  expect game.wait_for_exit(5s) == 0 and last_words(game).is_empty()
+}
+
+fn quit_unsaved(game: HostProcess, file: Str, why: Str) {
+  game.type_text("q")
+  expect game.wait_for_exit(5s) == 1
+  expect last_words(game) == ["necklace: your progress wasn't saved in {file}: {why}"]
 }
 
 fn counts(game: HostProcess, level: Str) -> Text {
@@ -47,6 +63,13 @@ fn is_same_position(a: Screen, b: Screen) -> Bool {
 
 // It's the hint's swap, since the puzzle is dealt at random.
 const swap = "h\r"
+const win_twice = "h\rh\rnh\rh\rh\rn"
+
+fn expect_both_wins(arguments: Str) {
+  game = start(arguments)
+  expect read_after(game, "").level == 3
+  expect counts(game, "1") == "1 1 0 0" and counts(game, "2") == "1 1 0 0"
+}
 
 test "a run opens where the last one stopped, with its moves and hints" with scenarios {
   scenarios.run(main.main, autostart: false, () => {
@@ -248,6 +271,24 @@ test "a change that wasn't saved is tried again when she quits" with scenarios {
     set_writable(true)
     quit(game)
     expect read_after(start("--save game"), "").moves == 1
+  })
+}
+
+test "quitting with a mistyped folder says that her wins weren't saved" with scenarios {
+  scenarios.run(main.main, autostart: false, () => {
+    game = start("--save typo/s")
+    _ = press(game, win_twice)
+    quit_unsaved(game, "typo/s", "no such file or folder")
+  })
+}
+
+test "nothing is lost or printed if the folder is made just before she quits" with scenarios {
+  scenarios.run(main.main, autostart: false, () => {
+    game = start("--save typo/s")
+    _ = press(game, win_twice)
+    write_file("typo/other", "")
+    quit(game)
+    expect_both_wins("--save typo/s")
   })
 }
 
