@@ -292,6 +292,83 @@ test "nothing is lost or printed if the folder is made just before she quits" wi
   })
 }
 
+fn set_mode(file: Path, mode: Int) {
+  main_host().run_function(() => file_details.chmod(file, mode))
+}
+
+// What may keep a change from being saved, and the end of the line that she should get.
+table Obstacle   | arguments: Str   | words: Str? {
+  no_obstacle    | "--save s"       | none
+  practice       | "--seed 7"       | none
+  no_home        | ""               | ": there's no home folder"
+  no_folder      | "--save typo/s"  | " in typo/s: no such file or folder"
+  other_game     | "--save later/s" | " in later/s: another game has it open"
+  full_disk      | "--save s"       | " in s: no space left"
+  read_only_save | "--save s"       | " in s: permission denied"
+}
+
+fn Obstacle.arise(self) {
+  match self {
+    :no_obstacle | :practice | :no_home | :no_folder => {}
+    :other_game => {
+      write_file("later/other", "")
+      _ = start("--save later/s")
+    }
+    :full_disk => set_writable(false)
+    :read_only_save => set_mode("s", 0o400)
+  }
+}
+
+// Each way to end a game, with its exit code if all is saved.
+table Stop | code: Int {
+  q        | 0
+  ctrl_c   | 130
+  sighup   | 129
+  sigint   | 130
+  sigquit  | 131
+  sigterm  | 143
+}
+
+fn Stop.send(self, game: HostProcess) {
+  match self {
+    :q => game.type_text("q")
+    :ctrl_c => game.type_text("\x03")
+    :sighup => game.signal(:hup)
+    :sigint => game.signal(:int)
+    :sigquit => game.signal(:quit)
+    :sigterm => game.signal(:term)
+  }
+}
+
+test "however a game ends, she's told why if progress is unsaved, and only then" with scenarios {
+  set_time_limit(120s)
+  (obstacle, stop) = (each(Obstacle.all), each(Stop.all))
+  scenarios.run(main.main, autostart: false, () => {
+    game = start(obstacle.arguments)
+    obstacle.arise()
+    _ = press(game, swap)
+    stop.send(game)
+
+    code = game.wait_for_exit(10s)
+    if obstacle.words is some(words) {
+      expect last_words(game) == ["necklace: your progress wasn't saved{words}"]
+      expect code == if stop is :q { 1 } else { stop.code }
+    } else {
+      expect last_words(game).is_empty() and code == stop.code
+    }
+  })
+}
+
+test "a save that can't be written loses nothing if she only looks at it" with scenarios {
+  scenarios.run(main.main, autostart: false, () => {
+    write_file("s", won_over_par)
+    set_mode("s", 0o400)
+    game = start("--save s")
+    expect press(game, "pp").contains("Not saved")
+    quit(game)
+  })
+}
+
 test "a game that began with nowhere to save takes the lock once it can" with scenarios {
   scenarios.run(main.main, autostart: false, () => {
     game = start("--save later/game")
