@@ -25,6 +25,7 @@
 12. The moves that stay after b are the ones that I made, and undo goes back through them to the
     start.
 13. Pressing n, however many times, never gives up a puzzle.
+14. If I quit with progress unsaved, I'm told so, and why.
 
 ## Other rules that a player would notice
 - A flipped necklace doesn't win, and rules are read clockwise only.
@@ -53,6 +54,8 @@
   Ctrl-C does.
 - Every change is saved, and so is a puzzle that has only been dealt. After a failure, saving is
   tried again at each change, and once more as the game ends.
+- If that last try fails, a puzzle that has only been dealt is unsaved progress too. But nothing is
+  said if the save holds the game already, as when she only looks at one that she can't write.
 - A save is refused if it's in use, can't be read, or holds what play couldn't have produced. That
   includes an empty file, and a count of over a trillion.
 - If the save's folder can't be written at the start, or there's no home folder, the game starts

@@ -47,6 +47,10 @@ If the save is in use, can't be read or holds what play couldn't have produced, 
 leaves it alone and exits with 1. Move it away to start as a new player. If saving fails, you play
 on, and the screen says "Not saved" until a later change is saved.
 
+The game tries once more as it ends. If a change is still unsaved, it prints one line on standard
+error, which names the save and says why, or says that there's no home folder. After q it then exits
+with 1. After Ctrl-C or a signal, the exit status is the same whether or not all was saved.
+
 ## What's proved
 These hold for any rules, necklaces and length limit, within one run of the game. That a save
 carries your puzzles, hints and record unchanged into the next run is only tested.
@@ -132,6 +136,7 @@ and `require` lines that the compiler couldn't prove are checked at run time.
   that its level wouldn't deal.
 - The file itself. src/store.tests runs the program on a simulated machine, with kills, power cuts,
   a full disk and several games at once.
+- The line about unsaved progress, and the exit status, for each way of ending the game.
 - That each dot and arrow is nearest to its own bead, the colors, and the spin after a win.
 - The numbers in the table of levels, and that a seed repeats its puzzles.
 - That dealing and searching finish. Nothing bounds their time, and the screen waits for them. At

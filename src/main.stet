@@ -38,6 +38,27 @@ Refused is Shown {
   }
 }
 
+// She has ended the game with a change that couldn't be saved.
+type Lost = no_home | in_save(file: Text, reason: Text)
+
+Lost is Shown {
+  fn text(self) -> LogLine {
+    match self {
+      :no_home => "your progress wasn't saved: there's no home folder"
+      :in_save(file, reason) =>
+        "your progress wasn't saved in {file}: {system.unquoted_line(reason)}"
+    }
+  }
+}
+
+fn reason_for(error: io.Error) -> Text {
+  match error.reason {
+    :busy => "another game has it open"
+    :changed => "something else changed it"
+    else => "{error.reason}"
+  }
+}
+
 fn Sitting.start(options: Options) -> Sitting {
   // A save that's refused is left as it was, and practice doesn't open one.
   claim io.save never called
@@ -63,8 +84,7 @@ fn Sitting.start(options: Options) -> Sitting {
 
   Sitting.carry_on(place, options.level, rng) catch e {
     reason = match e {
-      io.Error { reason: :busy, .. } => "another game has it open"
-      io.Error(error) => "{error.reason}"
+      io.Error(error) => reason_for(error)
       save.Damaged(damage) => damage.reason
     }
 
@@ -88,8 +108,18 @@ fn Sitting.keep(edit self) {
   if edit @store is some(open) { open.keep(edit @app) }
 }
 
+fn Sitting.finish(take self) {
+  some(open) = take @store else {
+    if @app.is_unsaved { fail Lost.no_home }
+    return
+  }
+
+  file = open.name
+  open.close(@app) catch e { fail Lost.in_save(file, reason_for(e)) }
+}
+
 // Takes over the terminal, runs the view until it ends, and then puts the terminal back.
-fn run_on_screen(take sitting: Sitting) -> ui.Ending {
+fn run_on_screen(edit sitting: Sitting) -> ui.Ending {
   (ending, received) = terminal.full_screen(time_to_stop, screen => with ScreenIo = screen.io() {
     sitting.keep()  // A puzzle may have been dealt already.
     ui.run_without_undo(ui.Options { uses_mouse: false }, (edit provider) => {
@@ -98,8 +128,6 @@ fn run_on_screen(take sitting: Sitting) -> ui.Ending {
     })
   })
 
-  if take sitting.store is some(open) { open.close(edit sitting.app) }
-
   // If a signal stopped the program, it exits by that signal once main has returned.
   if received is some(signal) { Signals.exit_with_signal(signal) }
   ending
@@ -107,14 +135,17 @@ fn run_on_screen(take sitting: Sitting) -> ui.Ending {
 
 pub fn main() -> u8 {
   options = cli.read<Options>("necklace") catch e { return cli.report(e) }
-  sitting = Sitting.start(options) catch e { return io.report(1, "necklace: {e}") }
+  var sitting = Sitting.start(options) catch e { return io.report(1, "necklace: {e}") }
 
-  ending = run_on_screen(sitting) catch e {
+  ending = run_on_screen(edit sitting) catch e {
     return io.report(1, "necklace: can't use the terminal: {e}")
   }
 
+  var code: u8 = 0
+  sitting.finish() catch e { code = io.report(1, "necklace: {e}") }
+
   match ending {
-    :quit => 0
+    :quit => code
     :interrupted => 130  // as a shell reports Ctrl-C
   }
 }

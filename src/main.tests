@@ -15,6 +15,7 @@ with Env = FakeEnv.new(),
 test "q quits, and the terminal is put back" {
   // If the q were lost, the program would rightly keep running.
   run_as_written()
+  Env.arguments = ["--save", "game"]
   Stdin.after(2s, "q")
   expect main() == 0 and Terminal.mode is :normal
   expect Stdout.out.contains("Yours")
@@ -35,9 +36,9 @@ test "the options choose the level and the puzzle" {
 
 test "without a seed, two runs deal different puzzles" {
   run_as_written()
-  Env.arguments = ["--level", "4"]
   var outputs = Set<List<u8>>()
-  for _ in 0..2 {
+  for file in ["first", "second"] {
+    Env.arguments = ["--level", "4", "--save", file]
     Stdin.after(1s, "q")
     expect main() == 0
     outputs.add(replace(edit Stdout.out, []))
@@ -48,6 +49,7 @@ test "without a seed, two runs deal different puzzles" {
 
 test "keys that are typed before the first frame aren't lost" {
   run_as_written()
+  Env.arguments = ["--save", "game"]
   Stdin.after(0s, "++")
   Stdin.after(1s, "q")
   expect main() == 0

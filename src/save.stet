@@ -57,6 +57,11 @@ pub fn Save.of(app: App) -> Save {
 
 pub fn Save.text(self) -> Text { "{json.encode(self)}\n" }
 
+// An older save spells the same game with other bytes.
+pub fn Save.is_in(self, contents: [u8]) -> Bool {
+  (json.decode_saved<Save>(contents) == self) catch _ { false }
+}
+
 fn saved_level(app: App, level: Level) -> SavedLevel {
   Counts { solved, at_par, perfect, given_up } = app.finished_at(level)
   puzzle = app.attempt_at(level).map(attempt => saved_puzzle(attempt))

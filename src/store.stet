@@ -19,6 +19,8 @@ pub fn usual_place() -> Place? {
 }
 
 pub type Store {
+  // What she calls the save, which may be a link to `place`.
+  pub readonly name: Text,
   place: Place,
   // It's none until there's somewhere to make the lock's file.
   lock: io.Lock?,
@@ -34,8 +36,13 @@ pub fn Store.open(given: Place) -> Store {
   place = Place { ..given, file: file_details.resolve_link(given.file) }
   _ = contents(place.file)
 
-  lock = try_lock(place)
-  Store { lock, found: contents(place.file), place }
+  // A lock that can't be made is only a failure to save, so the game can start without it.
+  lock: io.Lock? = take_lock(place) catch e {
+    if e.reason is :busy { fail e }
+    none
+  }
+
+  Store { name: given.file.display(), lock, found: contents(place.file), place }
 }
 
 fn contents(file: Path) -> List<u8>? {
@@ -46,40 +53,43 @@ fn contents(file: Path) -> List<u8>? {
   opened.read_all()
 }
 
-// A lock that can't be made is only a failure to save, so the game can start without it.
-fn try_lock(place: Place) -> io.Lock? {
-  {
-    if place.folder is some(folder) { io.make_private_folders(folder) }
-    io.lock("{place.file}.lock", 0s)
-  } catch e {
-    if e.reason is :busy { fail e }
-    none
-  }
+fn take_lock(place: Place) -> io.Lock {
+  if place.folder is some(folder) { io.make_private_folders(folder) }
+  io.lock("{place.file}.lock", 0s)
 }
 
 // Saves the game if it has changed, and tells it whether that worked.
 pub fn Store.keep(edit self, edit app: App) {
   now = Save.of(app)
   if @latest == now { return }
-  app.note_saving(worked: @write(now) catch _ { false })
+  app.note_saving(worked: true)
+  @write(now) catch _ { app.note_saving(worked: false) }
   @latest = now
 }
 
-// Gives a change that couldn't be saved one last try.
-pub fn Store.close(take self, edit app: App) {
-  if app.is_unsaved { @latest = none }
-  @keep(edit app)
+// Gives a change that couldn't be saved one last try, and fails if it's lost.
+pub fn Store.close(take self, app: App) {
+  now = Save.of(app)
+  if @latest == now and not app.is_unsaved { return }
+  @write(now) catch e {
+    // She may only have looked at a save that she can't write. But one that something else has
+    // changed isn't this game's, and what's read from a failing disk may not last.
+    if e.reason is :changed | :other or not @holds(now) { fail e }
+  }
 }
 
-fn Store.write(edit self, now: Save) -> Bool {
+fn Store.holds(self, now: Save) -> Bool {
+  (contents(@place.file) catch _ { none }) is some(bytes) and now.is_in(bytes)
+}
+
+fn Store.write(edit self, now: Save) {
   if @lock is none {
-    lock = try_lock(@place) else return false
+    lock = take_lock(@place)
 
     // Another game may have saved here while this one had no lock.
-    if contents(@place.file) != @found { return false }
+    if contents(@place.file) != @found { fail io.error(@place.file, :changed) }
     @lock = lock
   }
 
   io.save(@place.file, now.text())
-  true
 }

@@ -303,8 +303,8 @@ table Obstacle   | arguments: Str   | words: Str? {
   no_home        | ""               | ": there's no home folder"
   no_folder      | "--save typo/s"  | " in typo/s: no such file or folder"
   other_game     | "--save later/s" | " in later/s: another game has it open"
-  full_disk      | "--save s"       | " in s: no space left"
-  read_only_save | "--save s"       | " in s: permission denied"
+  full_disk      | "--save s"       | " in s: the disk is full"
+  read_only_save | "--save s"       | " in s: access is denied"
 }
 
 fn Obstacle.arise(self) {
@@ -388,7 +388,7 @@ test "a game that began with nowhere to save never overwrites another's" with sc
     expect press(early, swap).contains("Not saved")
     quit(late)
     expect press(early, "u").contains("Not saved")
-    quit(early)
+    quit_unsaved(early, "later/game", "something else changed it")
     expect saved is not none and read_file("later/game") == saved
   })
 }
