@@ -388,8 +388,90 @@ test "a game that began with nowhere to save never overwrites another's" with sc
     expect press(early, swap).contains("Not saved")
     quit(late)
     expect press(early, "u").contains("Not saved")
-    quit_unsaved(early, "later/game", "something else changed it")
+    quit_unsaved(early, "later/game", changed)
     expect saved is not none and read_file("later/game") == saved
+  })
+}
+
+fn remove(file: Path) { main_host().run_function(() => io.remove(file)) }
+fn move(from: Path, to: Path) { main_host().run_function(() => io.rename(from, to)) }
+
+const changed = "something else changed it"
+
+test "a game that was left open keeps the wins of one that got past its lock" with scenarios {
+  scenarios.run(main.main, autostart: false, () => {
+    left_open = start("--save s")
+    remove("s.lock")
+    other = start("--save s")
+    _ = press(other, win_twice)
+    quit(other)
+
+    saved = read_file("s")
+    expect press(left_open, "h").contains("Hint: ") and shown(left_open).contains("Not saved")
+    quit_unsaved(left_open, "s", changed)
+    expect read_file("s") == saved
+    expect_both_wins("--save s")
+  })
+}
+
+test "a game whose folder was moved away keeps the wins in the new one" with scenarios {
+  scenarios.run(main.main, autostart: false, settings: ["XDG_DATA_HOME=/data"], () => {
+    left_open = start("")
+    move("/data/necklace", "/data/away")
+    expect press(left_open, "h").contains("Not saved")
+    other = start("")
+    _ = press(other, win_twice)
+    quit(other)
+
+    quit_unsaved(left_open, "/data/necklace/save.json", changed)
+    expect_both_wins("")
+  })
+}
+
+test "of two games on one save, the first to change it keeps it" with scenarios {
+  scenarios.run(main.main, autostart: false, () => {
+    first = start("--save s")
+    remove("s.lock")
+    second = start("--save s")
+    expect not press(first, swap.repeat(2)).contains("Not saved")
+    expect press(second, "h").contains("Not saved")
+    quit(first)
+    quit_unsaved(second, "s", changed)
+
+    next = start("--save s")
+    expect read_after(next, "").is_won() and counts(next, "1") == "1 1 0 0"
+  })
+}
+
+test "a backup that's restored while a game is open is left alone" with scenarios {
+  (is_moved, is_played) = (each(false, true), each(true, false))
+  scenarios.run(main.main, autostart: false, () => {
+    earlier = start("--save backup")
+    _ = press(earlier, win_twice)
+    quit(earlier)
+    backup = read_file("backup") else panic("nothing was saved")
+
+    game = start("--save s")
+    if is_moved { move("backup", "s") } else { write_file("s", backup) }
+    if is_played {
+      expect press(game, "h").contains("Not saved")
+      quit_unsaved(game, "s", changed)
+    } else {
+      quit(game)
+    }
+
+    expect read_file("s") == backup
+  })
+}
+
+test "a save that's merely gone is written afresh" with scenarios {
+  scenarios.run(main.main, autostart: false, () => {
+    game = start("--save s")
+    remove("s")
+    hinted = read_after(game, "h")
+    expect not shown(game).contains("Not saved")
+    quit(game)
+    expect read_after(start("--save s"), "h") == hinted
   })
 }
 
