@@ -1,5 +1,7 @@
 // Runs the real main, once or several times over, on a simulated machine.
 import file_details
+import random
+import sim
 import extra/tui
 import server/scenarios {
   HostProcess, becomes_true, main_host, read_file, run_command, start_command, wait, write_file,
@@ -472,6 +474,109 @@ test "a save that's merely gone is written afresh" with scenarios {
     expect not shown(game).contains("Not saved")
     quit(game)
     expect read_after(start("--save s"), "h") == hinted
+  })
+}
+
+// `seen` is what the save held when this game last read or wrote it.
+type Watched { game: HostProcess, seen: Text?, is_unsaved: Bool = false }
+
+fn Watched.new() -> Watched {
+  remove("s.lock")
+  game = start("--save s")
+  wait(2s)
+  Watched { game, seen: read_file("s") }
+}
+
+fn Watched.may_write(self) -> Bool { read_file("s") is none or read_file("s") == @seen }
+
+// A step to another level follows the keys, so that there's always a change to save.
+fn Watched.play(edit self, keys: Str) {
+  (before, may_write) = (read_file("s"), @may_write())
+  (step, level) = if read_after(@game, "").level == 1 { ("+", 2) } else { ("-", 1) }
+  @is_unsaved = press(@game, "{keys}{step}").contains("Not saved")
+  expect @is_unsaved == not may_write
+  if may_write {
+    @seen = read_file("s")
+    expect @seen is some(saved) and saved.contains("\"level\":{level},")
+  } else {
+    expect read_file("s") == before
+  }
+}
+
+fn Watched.end(self) {
+  (before, may_write) = (read_file("s"), @may_write())
+  if @is_unsaved and not may_write { quit_unsaved(@game, "s", changed) } else { quit(@game) }
+  expect may_write or read_file("s") == before
+}
+
+test "a game writes its save just when that's gone, or is as the game last saw it" (seed: u64)
+    with scenarios {
+  set_time_limit(120s)
+  scenarios.run(main.main, autostart: false, () => {
+    var rng = random.new(seed), backups: List<Text> = [won_over_par]
+    var games = [Watched.new(), Watched.new()]
+    for _ in 0..15 {
+      edit watched = games[rng.below(2)]
+      if read_file("s") is some(saved) { backups.push(saved) }
+      backup = backups[rng.below(backups.size)]
+      match rng.below(8) {
+        0 => remove("s")
+        1 => write_file("s", backup)
+        2 => {
+          write_file("backup", backup)
+          move("backup", "s")
+        }
+        3 => {
+          watched.end()
+          watched = Watched.new()
+        }
+        else => watched.play(["", "h", swap][rng.below(3)])
+      }
+    }
+
+    for watched in games { watched.end() }
+  })
+}
+
+test "a backup that's restored during a save is only lost at one instant" with scenarios {
+  set_time_limit(120s)
+  scenarios.run(main.main, autostart: false, () => {
+    var lost = List<Int>()
+    for operation in 1..=40 {
+      file = "s{operation}"
+      game = start("--save {file}")
+      wait(2s)
+      (_, restore) = sim.pause_at_file_operation(
+        operation,
+        1m,
+        () => press(game, "h"),
+        _ => write_file(file, won_over_par),
+      )
+
+      wait(2s)
+      if operation == 40 { expect restore is none }  // So no operation was left out.
+      if restore is not none and read_file(file) != won_over_par { lost.push(operation) }
+      game.signal(:kill)
+    }
+
+    expect lost.size <= 1
+  })
+}
+
+test "a game doesn't take its own failed save for another's" with scenarios {
+  set_time_limit(120s)
+  scenarios.run(main.main, autostart: false, () => {
+    game = start("--save s")
+    wait(2s)
+
+    // The last of these come after the new file has taken the old one's place.
+    passing = each(0..12)
+    main_host().edit_disk(disk => disk.failing_changes = [passing])
+    _ = press(game, "h")
+    main_host().edit_disk(disk => disk.failing_changes = [])
+    expect not press(game, "\r").contains("Not saved")
+    quit(game)
+    expect read_after(start("--save s"), "").moves == 1
   })
 }
 
