@@ -26,6 +26,7 @@
     start.
 13. Pressing n, however many times, never gives up a puzzle.
 14. If I quit with progress unsaved, I'm told so, and why.
+15. A game never erases what another game saved, or a save that I put there.
 
 ## Other rules that a player would notice
 - A flipped necklace doesn't win, and rules are read clockwise only.
@@ -59,7 +60,9 @@
 - A save is refused if it's in use, can't be read, or holds what play couldn't have produced. That
   includes an empty file, and a count of over a trillion.
 - If the save's folder can't be written at the start, or there's no home folder, the game starts
-  with "Not saved". It never overwrites what another game has saved in the meantime.
+  with "Not saved".
+- Only a save's contents count as a change to it. If it's put back as the game last read or wrote
+  it, or is deleted, the game saves there again.
 - `--save` doesn't make FILE's folder. The game plays on with "Not saved" until the folder is there.
 - Letter keys are lower case only, so they do nothing with Caps Lock on.
 - While the window is too small to show the game, its keys are ignored, except for quitting.

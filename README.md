@@ -44,8 +44,16 @@ An empty file beside the save, with `.lock` added to its name, keeps a second ga
 there afterward, and does no harm.
 
 If the save is in use, can't be read or holds what play couldn't have produced, the game says why,
-leaves it alone and exits with 1. Move it away to start as a new player. If saving fails, you play
-on, and the screen says "Not saved" until a later change is saved.
+leaves it alone and exits with 1. If it's in use, quit the other game. Otherwise, move it away to
+start as a new player. If saving fails, you play on, and the screen says "Not saved" until a later
+change is saved.
+
+A game doesn't write over a save whose contents have changed since it last read or wrote it, as when
+you restore a backup, or a second game gets past a deleted lock. It plays on with "Not saved", and
+leaves that save alone, also as it ends. Nothing is merged. A save that's merely gone is written
+afresh, if its folder is there. There's one limit: the game looks at the save just before it puts
+the new file in its place, and a copy or a move that comes in that instant can still be lost. So
+it's safest to quit before you restore a backup.
 
 The game tries once more as it ends. If a change is still unsaved, it prints one line on standard
 error, which names the save and says why, or says that there's no home folder. After q it then exits

@@ -2,6 +2,7 @@
 //
 // Plays the necklace swap puzzle on the terminal until the player quits.
 import cli
+import file_changes
 import io
 import random { Rng }
 import screen_io { ScreenIo }
@@ -22,6 +23,16 @@ data Options {
 } where seed is none or save is none, "--seed is for practice, so it can't be used with --save"
 
 Options is cli.Cli { save as "--save FILE" }
+
+// Nothing but `Store.write` replaces a file, so its claims cover the whole program.
+claim never uses file_changes.Snapshot.replace_if_unchanged except [Store.write]
+
+claim never uses files except [
+  files.read,
+  io.lock,
+  io.make_private_folders,
+  file_changes.Snapshot.replace_if_unchanged,
+]
 
 // How long the program has to finish after a signal such as SIGTERM.
 const time_to_stop = 5s
@@ -61,7 +72,7 @@ fn reason_for(error: io.Error) -> Text {
 
 fn Sitting.start(options: Options) -> Sitting {
   // A save that's refused is left as it was, and practice doesn't open one.
-  claim io.save never called
+  claim file_changes.Snapshot.replace_if_unchanged never called
   claim if options.seed is not none { Store.open never called }
 
   first_level = options.level else 1
@@ -94,7 +105,7 @@ fn Sitting.start(options: Options) -> Sitting {
 
 fn Sitting.carry_on(place: Place, level: Level?, take rng: Rng) -> Sitting {
   opened = Store.open(place)
-  var app = if opened.found is some(contents) {
+  var app = if opened.known is some(contents) {
     save.restore(contents, rng)
   } else {
     App.new(level else 1, rng)

@@ -1,5 +1,7 @@
 // The file that the game is saved in. A lock on FILE.lock keeps other games out: one on the save
-// itself wouldn't last, since each save puts a new file in its place.
+// itself wouldn't last, since each save puts a new file in its place. But the lock can be deleted,
+// and a copy ignores it, so each save also checks what it's about to replace.
+import file_changes { Snapshot }
 import file_details
 import io
 import settings
@@ -24,8 +26,8 @@ pub type Store {
   place: Place,
   // It's none until there's somewhere to make the lock's file.
   lock: io.Lock?,
-  // What the file held when it was opened, or none for a new player.
-  pub readonly found: List<u8>?,
+  // What the file held when this game last read or wrote it, or none for a new player.
+  pub readonly known: List<u8>?,
   // The game after its last change, whether or not that was saved.
   latest: Save? = none,
 }
@@ -42,7 +44,7 @@ pub fn Store.open(given: Place) -> Store {
     none
   }
 
-  Store { name: given.file.display(), lock, found: contents(place.file), place }
+  Store { name: given.file.display(), lock, known: contents(place.file), place }
 }
 
 fn contents(file: Path) -> List<u8>? {
@@ -74,22 +76,38 @@ pub fn Store.close(take self, app: App) {
   @write(now) catch e {
     // She may only have looked at a save that she can't write. But one that something else has
     // changed isn't this game's, and what's read from a failing disk may not last.
-    if e.reason is :changed | :other or not @holds(now) { fail e }
+    if e.reason is :changed | :other or not (@peek() is some(bytes) and now.is_in(bytes)) { fail e }
   }
 }
 
-fn Store.holds(self, now: Save) -> Bool {
-  (contents(@place.file) catch _ { none }) is some(bytes) and now.is_in(bytes)
+// Returns none if the save is gone or can't be read.
+fn Store.peek(self) -> List<u8>? {
+  contents(@place.file) catch _ { none }
 }
 
 fn Store.write(edit self, now: Save) {
-  if @lock is none {
-    lock = take_lock(@place)
-
-    // Another game may have saved here while this one had no lock.
-    if contents(@place.file) != @found { fail io.error(@place.file, :changed) }
-    @lock = lock
+  // It only asks to replace what this game last read or wrote, or a save that's gone.
+  claim before Snapshot.replace_if_unchanged(expected, _, _, _) {
+    expected.bytes is none or expected.bytes == old @known
   }
 
-  io.save(@place.file, now.text())
+  // It never takes another's save for its own.
+  claim @known == old @known
+    or any Snapshot.replace_if_unchanged(_, _, written, _) returned _ { @known == written }
+    or any Snapshot.replace_if_unchanged(_, _, written, _) failed _ { @known == written }
+
+  // A game keeps a lock that it gets late only if the save is still its own.
+  late_lock: io.Lock? = if @lock is none { take_lock(@place) } else { none }
+  found = contents(@place.file)
+  if found is not none and found != @known { fail io.error(@place.file, :changed) }
+  if late_lock is not none { @lock = late_lock }
+
+  bytes = now.text().into_bytes()
+  Snapshot { bytes: found }.replace_if_unchanged(@place.file, bytes) catch e {
+    // A save can fail, or be stopped by a signal, after its file is in place.
+    if e.reason is not :changed and as_cleanup(() => @peek()) == bytes { @known = bytes }
+    fail e
+  }
+
+  @known = bytes
 }

@@ -538,28 +538,37 @@ test "a game writes its save just when that's gone, or is as the game last saw i
   })
 }
 
+fn disk_changes() -> Int { main_host().edit_disk(disk => disk.changes_tried) }
+
 test "a backup that's restored during a save is only lost at one instant" with scenarios {
   set_time_limit(120s)
   scenarios.run(main.main, autostart: false, () => {
-    var lost = List<Int>()
+    // How many writes and syncs the save had made, each time that the backup was lost.
+    var lost_after = Set<Int>()
     for operation in 1..=40 {
       file = "s{operation}"
       game = start("--save {file}")
       wait(2s)
+      earlier = disk_changes()
       (_, restore) = sim.pause_at_file_operation(
         operation,
         1m,
         () => press(game, "h"),
-        _ => write_file(file, won_over_par),
+        _ => {
+          made = disk_changes() - earlier
+          write_file(file, won_over_par)
+          made
+        },
       )
 
       wait(2s)
       if operation == 40 { expect restore is none }  // So no operation was left out.
-      if restore is not none and read_file(file) != won_over_par { lost.push(operation) }
+      if restore is some(made) and read_file(file) != won_over_par { lost_after.add(made) }
       game.signal(:kill)
     }
 
-    expect lost.size <= 1
+    // Nothing slow comes between its last look at the save and its rename.
+    expect lost_after.size <= 1
   })
 }
 
