@@ -298,6 +298,22 @@ fn set_mode(file: Path, mode: Int) {
   main_host().run_function(() => file_details.chmod(file, mode))
 }
 
+test "a read-only lock keeps a second game out, and a lone one too" with scenarios {
+  scenarios.run(main.main, autostart: false, () => {
+    first = start("--save s")
+    wait(2s)
+    set_mode("s.lock", 0o400)
+    expect_a_refusal("s", "s.lock: access is denied")
+    expect not press(first, swap).contains("Not saved")
+    quit(first)
+    expect_a_refusal("s", "s.lock: access is denied")
+
+    set_mode("s.lock", 0o600)
+    next = start("--save s")
+    expect read_after(next, "").moves == 1 and not press(next, "u").contains("Not saved")
+  })
+}
+
 // What may keep a change from being saved, and the end of the line that she should get.
 table Obstacle   | arguments: Str   | words: Str? {
   no_obstacle    | "--save s"       | none
