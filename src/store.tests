@@ -314,6 +314,60 @@ test "a read-only lock keeps a second game out, and a lone one too" with scenari
   })
 }
 
+// Ways for a lock file to be there, and of no use.
+table LockFault | why: Str {
+  read_only     | "access is denied"
+  out_of_reach  | "access is denied"
+  pipe          | "it's a pipe"
+  broken_link   | "no such file or folder"
+  looping_link  | "the path or the operation is invalid"
+  no_disk_locks | "the disk or system doesn't support that"
+}
+
+fn LockFault.make(self) {
+  if self is :pipe | :broken_link | :looping_link { remove("s.lock") }
+  match self {
+    :read_only => set_mode("s.lock", 0o400)
+    :out_of_reach => main_host().edit_disk(disk => disk.denied = ["s.lock"])
+    :pipe => main_host().run_function(() => file_details.make_pipe("s.lock", 0o600))
+    :broken_link => main_host().run_function(() => file_details.make_symlink("no/such", "s.lock"))
+    :looping_link => main_host().run_function(() => file_details.make_symlink("s.lock", "s.lock"))
+    :no_disk_locks => main_host().edit_disk(disk => disk.has_flock = false)
+  }
+}
+
+test "a lock file that can't be used, for any reason, is named and stops the game" with scenarios {
+  lock = each(LockFault.all)
+  scenarios.run(main.main, autostart: false, () => {
+    quit(start("--save s"))
+    lock.make()
+    expect_a_refusal("s", "can't use its lock file s.lock: {lock.why}")
+  })
+}
+
+test "whichever call to the disk fails, a second game doesn't start" with scenarios {
+  scenarios.run(main.main, autostart: false, () => {
+    _ = start("--save s")
+    wait(2s)
+    for passing in 0..30 {
+      main_host().edit_disk(disk => disk.failing_calls = [passing])
+      result = run_command("--save s")
+      expect result.exit_code == 1 and result.stderr.contains("can't use the save s")
+    }
+
+    expect main_host().edit_disk(disk => disk.failing_calls.size) == 1  // So no call was left out.
+  })
+}
+
+test "with no lock file, and none to be made, she can still play" with scenarios {
+  file = each("shut/s", "s".repeat(255))  // That leaves no room for ".lock" in the name.
+  scenarios.run(main.main, autostart: false, () => {
+    write_file("shut/s", won_over_par)
+    set_mode("shut", 0o500)
+    expect press(start("--save {file}"), "").contains("Not saved")
+  })
+}
+
 // What may keep a change from being saved, and the end of the line that she should get.
 table Obstacle   | arguments: Str   | words: Str? {
   no_obstacle    | "--save s"       | none
