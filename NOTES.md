@@ -60,7 +60,9 @@
 - A save is refused if it's in use, can't be read, or holds what play couldn't have produced. That
   includes an empty file, and a count of over a trillion.
 - If the save's folder can't be written at the start, or there's no home folder, the game starts
-  with "Not saved".
+  with "Not saved", unless there's a lock file that can't be used.
+- On a disk that refuses locks, the first game makes the lock file and plays on with "Not saved".
+  Later ones find it there, and are refused.
 - Only a save's contents count as a change to it. If it's put back as the game last read or wrote
   it, or is deleted, the game saves there again.
 - `--save` doesn't make FILE's folder. The game plays on with "Not saved" until the folder is there.

@@ -41,7 +41,9 @@ still a hint: a win after it can be at par, and can't be perfect.
 Every change is saved in `~/.local/share/necklace/save.json`, or in
 `$XDG_DATA_HOME/necklace/save.json` if that variable is set. On Windows it's under `%LOCALAPPDATA%`.
 An empty file beside the save, with `.lock` added to its name, keeps a second game out. It stays
-there afterward, and does no harm.
+there afterward. If it's there at the start and can't be used, for any reason, the game names it,
+says why and exits with 1, leaving the save untouched. If there's none and none can be made, the
+game starts with "Not saved".
 
 If the save is in use, can't be read or holds what play couldn't have produced, the game says why,
 leaves it alone and exits with 1. If it's in use, quit the other game. Otherwise, move it away to

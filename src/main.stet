@@ -96,6 +96,7 @@ fn Sitting.start(options: Options) -> Sitting {
   Sitting.carry_on(place, options.level, rng) catch e {
     reason = match e {
       io.Error(error) => reason_for(error)
+      store.BadLock(lock) => "{lock}"
       save.Damaged(damage) => damage.reason
     }
 
@@ -126,7 +127,14 @@ fn Sitting.finish(take self) {
   }
 
   file = open.name
-  open.close(@app) catch e { fail Lost.in_save(file, reason_for(e)) }
+  open.close(@app) catch e {
+    reason = match e {
+      io.Error(error) => reason_for(error)
+      store.BadLock(lock) => "{lock}"
+    }
+
+    fail Lost.in_save(file, reason)
+  }
 }
 
 // Takes over the terminal, runs the view until it ends, and then puts the terminal back.

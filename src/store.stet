@@ -5,6 +5,7 @@ import file_changes { Snapshot }
 import file_details
 import io
 import settings
+import system
 import ./app { App }
 import ./save { Save }
 
@@ -32,6 +33,13 @@ pub type Store {
   latest: Save? = none,
 }
 
+// The lock's file is there, and can't be used. Another game may be holding it.
+pub data BadLock { file: Text, reason: system.FsError }
+
+pub BadLock is Shown {
+  fn text(self) -> LogLine { "can't use its lock file {@file}: {@reason}" }
+}
+
 // Fails with `busy` if another game has it open.
 pub fn Store.open(given: Place) -> Store {
   // Every name for the save has to lead to the same lock, and a folder or a device gets none.
@@ -39,7 +47,7 @@ pub fn Store.open(given: Place) -> Store {
   _ = contents(place.file)
 
   // A lock that can't be made is only a failure to save, so the game can start without it.
-  lock: io.Lock? = take_lock(place) catch e {
+  lock: io.Lock? = take_lock(place) catch io.Error(e) {
     if e.reason is :busy { fail e }
     none
   }
@@ -56,8 +64,21 @@ fn contents(file: Path) -> List<u8>? {
 }
 
 fn take_lock(place: Place) -> io.Lock {
-  if place.folder is some(folder) { io.make_private_folders(folder) }
-  io.lock("{place.file}.lock", 0s)
+  file: Path = "{place.file}.lock"
+
+  // One that can't be looked for may be there, unless no file could have its name.
+  was_there = io.exists(file) catch e { e.reason is not :invalid }
+
+  {
+    if place.folder is some(folder) { io.make_private_folders(folder) }
+    io.lock(file, 0s)
+  } catch e {
+    if was_there and e.reason is not :busy {
+      fail BadLock { file: file.display(), reason: e.reason }
+    }
+
+    fail e
+  }
 }
 
 // Saves the game if it has changed, and tells it whether that worked.
@@ -76,7 +97,8 @@ pub fn Store.close(take self, app: App) {
   @write(now) catch e {
     // She may only have looked at a save that she can't write. But one that something else has
     // changed isn't this game's, and what's read from a failing disk may not last.
-    if e.reason is :changed | :other or not (@peek() is some(bytes) and now.is_in(bytes)) { fail e }
+    if e is io.Error { reason: :changed | :other, .. } { fail e }
+    if not (@peek() is some(bytes) and now.is_in(bytes)) { fail e }
   }
 }
 

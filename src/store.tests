@@ -375,6 +375,7 @@ table Obstacle   | arguments: Str   | words: Str? {
   no_home        | ""               | ": there's no home folder"
   no_folder      | "--save typo/s"  | " in typo/s: no such file or folder"
   other_game     | "--save later/s" | " in later/s: another game has it open"
+  late_bad_lock  | "--save later/s" | " in later/s: can't use its lock file later/s.lock: access is denied"
   full_disk      | "--save s"       | " in s: the disk is full"
   read_only_save | "--save s"       | " in s: access is denied"
 }
@@ -385,6 +386,10 @@ fn Obstacle.arise(self) {
     :other_game => {
       write_file("later/other", "")
       _ = start("--save later/s")
+    }
+    :late_bad_lock => {
+      write_file("later/s.lock", "")
+      set_mode("later/s.lock", 0o400)
     }
     :full_disk => set_writable(false)
     :read_only_save => set_mode("s", 0o400)
