@@ -7,3 +7,9 @@ limits src/main.stet
   // lock that's beside it.
   may edit anything
   only src/store may use files
+
+// This script runs the built program, and plays someone who restores a backup.
+limits test/run.stet
+  may run anything
+  may edit anything
+  only test/run may use files

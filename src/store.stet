@@ -124,8 +124,9 @@ fn Store.write(edit self, now: Save) {
   if found is not none and found != @known { fail io.error(@place.file, :changed) }
   if late_lock is not none { @lock = late_lock }
 
+  // Without the mode, a new save would be private, whatever her umask.
   bytes = now.text().into_bytes()
-  Snapshot { bytes: found }.replace_if_unchanged(@place.file, bytes) catch e {
+  Snapshot { bytes: found }.replace_if_unchanged(@place.file, bytes, mode: 0o666) catch e {
     // A save can fail, or be stopped by a signal, after its file is in place.
     if e.reason is not :changed and as_cleanup(() => @peek()) == bytes { @known = bytes }
     fail e

@@ -1,8 +1,11 @@
 // Types into the built program, PROGRAM, on a terminal of its own, and checks what it draws.
 //
 // It leaves a puzzle in progress at every level, kills the game, and then solves the hardest one by
-// following the hints. It wins that again after a long detour, which b takes back.
+// following the hints. It wins that again after a long detour, which b takes back. Last, it
+// restores a backup under an open game.
 import exec
+import file_details
+import io
 import settings
 import tasks
 import extra/tui
@@ -45,12 +48,19 @@ fn Running.expect_exit(edit self, code: Int) {
   panic("it didn't exit with {code}")
 }
 
+const save: Path = "data/necklace/save.json"
+
+fn mode_of(file: Path) -> Int? { file_details.metadata(file, follow: true)?.mode }
+
 fn main() {
   var first = start()
   first.press("", "Par 2")
   for level in 2..=10 { first.press("h\rh+", "Level {level}") }
   first.press("", "Moves 0")
   first.press("h\r", "Moves 1")
+
+  io.save("backup", io.read(save))
+  if mode_of(save) != mode_of("backup") { panic("a new save should have an ordinary file's mode") }
 
   var second = start()
   second.press("", "has it open")
@@ -70,4 +80,12 @@ fn main() {
   third.press("{"-".repeat(9)}h\r", "Solved in 2 moves, with 2 hints")
   third.press("q", "")
   third.expect_exit(0)
+
+  var fourth = start()
+  fourth.press("u", "Moves 1")
+  io.copy_file("backup", save)
+  fourth.press("u", "Not saved")
+  fourth.press("q", "your progress wasn't saved")
+  fourth.expect_exit(1)
+  if io.read(save) != io.read("backup") { panic("the backup was overwritten") }
 }
