@@ -8,6 +8,7 @@ import random { Rng }
 import screen_io { ScreenIo }
 import system
 import terminal
+import unix
 import extra/term_ui as ui
 import ./app { App }
 import ./levels { Level }
@@ -138,30 +139,30 @@ fn Sitting.finish(take self) {
 }
 
 // Takes over the terminal, runs the view until it ends, and then puts the terminal back.
-fn run_on_screen(edit sitting: Sitting) -> ui.Ending {
-  (ending, received) = terminal.full_screen(time_to_stop, screen => with ScreenIo = screen.io() {
+fn run_on_screen(edit sitting: Sitting) -> (ui.Ending, unix.SignalKind?) {
+  terminal.full_screen(time_to_stop, screen => with ScreenIo = screen.io() {
     sitting.keep()  // A puzzle may have been dealt already.
     ui.run_without_undo(ui.Options { uses_mouse: false }, (edit provider) => {
       with ui.View = edit provider { view.show(edit sitting.app) }
       sitting.keep()
     })
   })
-
-  // If a signal stopped the program, it exits by that signal once main has returned.
-  if received is some(signal) { Signals.exit_with_signal(signal) }
-  ending
 }
 
 pub fn main() -> u8 {
   options = cli.read<Options>("necklace") catch e { return cli.report(e) }
   var sitting = Sitting.start(options) catch e { return io.report(1, "necklace: {e}") }
 
-  ending = run_on_screen(edit sitting) catch e {
+  (ending, received) = run_on_screen(edit sitting) catch e {
     return io.report(1, "necklace: can't use the terminal: {e}")
   }
 
   var code: u8 = 0
   sitting.finish() catch e { code = io.report(1, "necklace: {e}") }
+
+  // If a signal stopped the program, it exits by that signal once main has returned. That starts a
+  // time limit, so it comes after the last try at saving.
+  if received is some(signal) { Signals.exit_with_signal(signal) }
 
   match ending {
     :quit => code
