@@ -1,9 +1,7 @@
 # Notes
 
 ## Open questions about the spec
-- Can a win at par be perfect if her only hint was b's free one? It can't. The ticket leaves that
-  hint out of the result's count, but it's still a hint, so rule 9 applies. Such a win shows no
-  hints, and counts as at par. A puzzle that was perfect already stays so.
+None.
 
 ## What must always hold
 1. Every puzzle that I'm dealt can be solved, and no move of mine can make it unsolvable.

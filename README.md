@@ -34,8 +34,9 @@ places where the chosen rule fits, and ticks mark the rules that fit at the arro
 from par 2, with two rules and up to six beads, to par 10, with five rules and up to ten beads.
 
 A win is perfect if it's at par and you took no hint in that puzzle before it. Each puzzle counts
-once in your record, by its best win. The hint that b gives isn't in the result's count, but it's
-still a hint: a win after it can be at par, and can't be perfect.
+once in your record, by its best win. Each deal is its own puzzle there, even if it repeats an
+earlier one. The hint that b gives isn't in the result's count, but it's still a hint: a win after
+it can be at par, and can't be perfect.
 
 ## The save
 Every change is saved in `~/.local/share/necklace/save.json`, or in
@@ -111,6 +112,10 @@ carries your puzzles, hints and record unchanged into the next run is only teste
 **The save**
 - Practice doesn't open a save, and nothing is saved while one is being opened. That a save that's
   damaged or in use then stops the game, and so is left alone, is only tested.
+- The game replaces a file in only one way, by a library call that first compares it with what the
+  game expects. It expects no file, or the bytes that it has noted as its own, and saving notes none
+  but those that it tried to write. That it starts from the bytes that it read, and that all this
+  keeps other games' saves and your backups, is only tested.
 
 **Each puzzle** that's dealt, at any level and from any seed, or read from a save, whatever it holds
 - It has the par, the number of rules and the length limit that src/levels.stet gives its level.
@@ -138,14 +143,16 @@ and `require` lines that the compiler couldn't prove are checked at run time.
   - b is offered only on a win over par, and brings back the last necklace that could make par.
   - At levels 1 to 5, a player who has only the screen and the model makes par.
 - Which key gives which action, where Tab takes the cursor, that any key closes a dialog, that only
-  y gives up, and that keys are ignored in a window that's too small.
+  y gives up, however long other keys are held, and that keys are ignored in a window that's too
+  small.
 - The record's table and its totals, and when the result says "perfect".
 - That a save opens with the same puzzles and record, after each step of random play, and that every
   dealt puzzle is accepted from one. Also that it remembers a free hint, and that older saves open.
 - That a save is refused for a false par, an illegal move, impossible counts, or rules and colors
   that its level wouldn't deal.
 - The file itself. src/store.tests runs the program on a simulated machine, with kills, power cuts,
-  a full disk and several games at once.
+  a full disk, several games at once, locks that are deleted or can't be used, and backups that are
+  restored during play.
 - The line about unsaved progress, and the exit status, for each way of ending the game.
 - That each dot and arrow is nearest to its own bead, the colors, and the spin after a win.
 - The numbers in the table of levels, and that a seed repeats its puzzles.
@@ -156,7 +163,8 @@ and `require` lines that the compiler couldn't prove are checked at run time.
   0.03 s in 150 puzzles at level 10, and 0.1 s after a million moves.
 
 The tests also compare moves, par and hints with the model, and test/run.stet kills the built
-program with a puzzle at every level, starts it again and solves the one at level 10.
+program with a puzzle at every level, starts it again and solves the one at level 10. It also
+restores a backup under an open game.
 
 ## Where things are
 | In src/ | What it has |
