@@ -27,43 +27,45 @@ None.
 15. A game never erases what another game saved, or a save that I put there.
 
 ## Other rules that a player would notice
-- A flipped necklace doesn't win, and rules are read clockwise only.
+These are the ones that neither SPEC.md nor README.md gives.
+
+**Playing**
+- A flipped necklace doesn't win.
 - The two sides of a rule begin with different beads, so she never has to choose a direction.
-- A dealt necklace has at least four beads and two colors. There are at least three opening moves,
-  and some shortest solution uses two or more rules, and leaves out at most one. The opening moves
-  needn't lead to different necklaces.
-- Making a swap and then swapping back costs two moves. Only undo and restart give moves back.
-- A hint costs no move, but the result says how many she took. Asking again before the necklace
-  changes doesn't count, and restarting doesn't clear the count.
-- b works only while the win on the screen is over par, whatever her best win was. It gives the hint
-  for the necklace that it goes back to. That hint isn't in the result's count, and nor is h before
-  the necklace changes, even after a visit to another level or in the next run. Later hints are.
-- A hint says so when par is out of reach without undoing. The screen gives no notice of a slow one.
-- After a win she can undo or restart, but can't swap. Any win opens the next level, even one that's
-  over par, and level 10 repeats with new puzzles.
-- Each level keeps one puzzle, with its moves and hints, but not the cursor. Leaving a level while
-  its puzzle stands won finishes that puzzle. + at level 10, - at level 1 and `--level` with the
-  level that she's on don't leave it.
-- n asks first if she has ever made a swap or taken a hint in the puzzle, and has never won it. Only
-  y gives it up, and y has no other use. Any other key, even n, q or Ctrl-Z, only keeps it. Ctrl-C
-  quits.
-- A puzzle counts once, by its best win, from the moment of that win, and one that she has ever won
-  is never given up. The result describes the win on the screen, which may not be her best.
-- Any key closes the help or the record, and does nothing else in the game, so q there doesn't quit.
-  Ctrl-C does.
-- Every change is saved, and so is a puzzle that has only been dealt. After a failure, saving is
-  tried again at each change, and once more as the game ends.
-- If that last try fails, a puzzle that has only been dealt is unsaved progress too. But nothing is
-  said if the save holds the game already, as when she only looks at one that she can't write.
-- A save is refused if it's in use, can't be read, or holds what play couldn't have produced. That
-  includes an empty file, and a count of over a trillion.
-- If the save's folder can't be written at the start, or there's no home folder, the game starts
-  with "Not saved", unless there's a lock file that can't be used.
+- A puzzle's three opening moves needn't lead to different necklaces.
+- Making a swap and then swapping back costs two moves.
+- A hint costs no move. It says so when par is out of reach without undoing, and the screen gives no
+  notice of a slow one.
+- After b, h is free too until the necklace changes, even after a visit to another level or in the
+  next run.
+- A win can be undone or restarted. The result and b go by the win on the screen, which may not be
+  her best.
+- The result's list of the rules that she used is cut short if it doesn't fit on its line.
+- A level doesn't keep the cursor with its puzzle.
+- She doesn't leave her level by + at level 10, - at level 1, or `--level` with the level that she's
+  on, so those don't finish a puzzle that stands won.
+
+**Keys**
+- The key that closes a dialog does nothing else in the game, so q there doesn't quit. Ctrl-C quits
+  from any dialog. Ctrl-Z suspends the game from the help or the record, but at n's question it only
+  keeps the puzzle.
+- y has no use but to answer n's question.
+- Letter keys are lower case only, so they do nothing with Caps Lock on.
+- While the window is too small to show the game, she can still quit.
+- An Enter that's typed before the game has taken the terminal is dropped, though the keys around it
+  are played.
+
+**The save**
+- A puzzle that has only been dealt is progress too: it's saved, or she's told that it wasn't. But
+  nothing is said as the game ends if the save holds it already, as when she only looks at a save
+  that she can't write.
+- An empty file, or a count of over a trillion, is refused as a save.
+- If a changed save is put back as the game last read or wrote it, the game saves there again.
+- With no home folder, the game starts with "Not saved".
+- The usual save's folder is made at the start, and draws a warning if it's open to other users. It
+  isn't made again if it's deleted during play, and `--save` never makes FILE's folder. The game
+  plays on with "Not saved" until the folder is there.
 - On a disk that refuses locks, the first game makes the lock file and plays on with "Not saved".
   Later ones find it there, and are refused.
-- Only a save's contents count as a change to it. If it's put back as the game last read or wrote
-  it, or is deleted, the game saves there again.
-- `--save` doesn't make FILE's folder. The game plays on with "Not saved" until the folder is there.
-- Letter keys are lower case only, so they do nothing with Caps Lock on.
-- While the window is too small to show the game, its keys are ignored, except for quitting.
-- The result's list of the rules that she used is cut short if it doesn't fit on its line.
+- If the terminal has stopped reading, SIGTERM can end the game without the line about unsaved
+  progress. This is a known limit of rule 14.

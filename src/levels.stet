@@ -36,7 +36,7 @@ const min_beads = 4
 
 const min_opening_moves = 3
 
-// These say what NOTES.md promises, with its numbers and not the constants above.
+// These say what README.md promises, with its numbers and not the constants above.
 spec fn Difficulty.is_met_by(self, puzzle: Puzzle) -> Bool {
   puzzle.solution.size == @par
     and puzzle.rules.list.size == @rule_count
