@@ -1,28 +1,17 @@
 // Plays dealt puzzles by the keys, and checks what can be read on the screen after each one.
 import random { Rng }
-import extra/term_ui as ui
 import ./app { App }
 import ./fixtures { beads, rules_of, world_of }
 import ./levels { Level }
 import ./model { turns }
 import ./necklace { letters }
-import ./screen { Screen }
+import ./player { Player }
+import ./screen { Keyboard, Screen }
 import ./search
-import ./view
 
-type Player { app: App, session: ui.Session }
-
-fn Player.new(level: Level, edit rng: Rng) -> Player {
+fn random_player(level: Level, edit rng: Rng) -> Player {
   app = App.new(level, random.new(rng.next()))
-  Player { app, session: ui.Session.new(random_window(edit rng)) }
-}
-
-// Types the keys, and reads the screen.
-fn Player.press(edit self, keys: Str) -> Screen {
-  @session.send_keys(keys)
-  edit app = @app
-  frame = @session.render((edit provider) => with ui.View = edit provider { view.show(edit app) })
-  screen.read(frame.text())
+  Player.new(app, random_window(edit rng))
 }
 
 // Small windows are the likeliest to crowd a ring, so they're the commonest.
@@ -95,9 +84,9 @@ fn expected_advice(seen: Screen) -> Text {
 test "the rules, rings, ticks, dots and preview are right, whatever is typed" (seed: u64) {
   set_time_limit(120s)
   var rng = random.new(seed)
-  var player = Player.new(rng.between(1, levels.last_level), edit rng)
+  var player = random_player(rng.between(1, levels.last_level), edit rng)
   for _ in 0..60 {
-    seen = player.press(random_key(edit rng))
+    seen = player.read_after(random_key(edit rng))
     expect_the_game(seen, player.app)
     expect_the_marks(seen)
     if seen.is_won() { continue }
@@ -154,11 +143,11 @@ test "Enter gives the After row, u and r go back, and no other key changes the n
 ) {
   set_time_limit(120s)
   var rng = random.new(seed), past = List<Screen>()
-  var player = Player.new(rng.between(1, levels.last_level), edit rng)
-  var before = player.press("")
+  var player = random_player(rng.between(1, levels.last_level), edit rng)
+  var before = player.read_after("")
   for _ in 0..60 {
     key = random_key(edit rng)
-    after = player.press(key)
+    after = player.read_after(key)
     expect_the_key(key, before, after, edit past)
     before = after
   }
@@ -223,8 +212,8 @@ fn Notes.expect_the_result(self, seen: Screen) {
 }
 
 fn Player.press_and_check(edit self, key: Str, edit notes: Notes) -> Screen {
-  before = @press("")
-  seen = @press(key)
+  before = @read_after("")
+  seen = @read_after(key)
   expect_the_game(seen, @app)
   expect_the_marks(seen)
   expect_the_key(key, before, seen, edit notes.past)
@@ -242,8 +231,8 @@ test "after any detour, hints lead to a win, which opens the next level" (seed: 
   set_time_limit(120s)
   var rng = random.new(seed), notes = Notes {}
   level = rng.between(1, levels.last_level)
-  var player = Player.new(level, edit rng)
-  var seen = player.press("")
+  var player = random_player(level, edit rng)
+  var seen = player.read_after("")
   expect seen.par == moves_left(seen, seen.yours.beads)
 
   for _ in 0..rng.below(40) {
@@ -256,7 +245,7 @@ test "after any detour, hints lead to a win, which opens the next level" (seed: 
   }
 
   expect seen.is_won()
-  next = player.press("n")
+  next = player.read_after("n")
   expect next.level == min(level + 1, 10) and next.moves == 0 and not next.is_won()
   expect seen.advice
     == if level < 10 {
@@ -269,17 +258,17 @@ test "after any detour, hints lead to a win, which opens the next level" (seed: 
 test "after any win, b goes back to the last screen from which she could make par" (seed: u64) {
   set_time_limit(120s)
   var rng = random.new(seed), notes = Notes {}
-  var player = Player.new(rng.between(1, levels.last_level), edit rng)
-  var seen = player.press("")
+  var player = random_player(rng.between(1, levels.last_level), edit rng)
+  var seen = player.read_after("")
 
   // She mostly follows the hints, so that her first mistake can come late.
   while not seen.is_won() {
-    expect player.press("b") == seen
+    expect player.read_after("b") == seen
     keys = if rng.chance(0.7) { "h\r" } else { "s\t\r" }
     for key in keys.chars { seen = player.press_and_check("{key}", edit notes) }
   }
 
-  back = player.press("b")
+  back = player.read_after("b")
   screens = notes.past + [seen]
   lost = screens.find_where(was => was.moves + moves_left(was, was.yours.beads) > was.par) else {
     expect back == seen
@@ -290,32 +279,23 @@ test "after any win, b goes back to the last screen from which she could make pa
   notes.expect_the_hint(back)
   expect_the_marks(back)
   expect back.moves == lost - 1 and back.yours.beads == screens[lost - 1].yours.beads
-  for earlier in reverse screens[..lost - 1] { expect player.press("u").yours == earlier.yours }
-}
-
-// Returns the keys for a move that the model says is on a shortest route.
-fn best_keys(seen: Screen, distances: Map<Text, Int>) -> Text {
-  words = turns(seen.yours.beads)
-  arrow = seen.yours.arrow else panic("there's no arrow")
-  for at, word in words {
-    for rule in 0..seen.rules.size {
-      made = seen.world().swapped(rule, word) else continue
-      if distances[made] >= distances[word] { continue }
-      return "{"d".repeat((at - arrow).floor_mod(words.size))}{rule + 1}\r"
-    }
+  for earlier in reverse screens[..lost - 1] {
+    expect player.read_after("u").yours == earlier.yours
   }
-
-  panic("no move leads toward the target")
 }
 
 // It deals the levels that the model can search quickly.
 test "a player who has only the screen can make par without hints" (seed: u64) {
   set_time_limit(120s)
   var rng = random.new(seed)
-  var player = Player.new(rng.between(1, 5), edit rng)
-  var seen = player.press("")
+  var player = random_player(rng.between(1, 5), edit rng)
+  var seen = player.read_after("")
   distances = seen.world().distances(seen.target.beads)
-  for _ in 0..seen.par { seen = player.press(best_keys(seen, distances)) }
+  for _ in 0..seen.par {
+    keys = seen.keys_to_make(made => distances[made] < distances[seen.yours.beads])
+    seen = player.read_after(keys)
+  }
+
   expect seen.panel[0]
     == "Solved in {seen.par} moves. That's par: there's no shorter way! A perfect win."
 }

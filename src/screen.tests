@@ -22,6 +22,23 @@ pub data Screen {
   key_line: Text,
 }
 
+// Whatever she can type at: the view by itself, or the whole program.
+pub trait Keyboard {
+  // Types the keys, and returns the text on the screen once they've all been answered.
+  press(edit self, keys: Str) -> Text
+}
+
+// Types the keys, and reads the screen. No dialog may be covering it.
+pub fn Keyboard.read_after(edit self, keys: Str) -> Screen { read(@press(keys)) }
+
+// Opens the record, and closes it again. Returns the four counts in its row for a level, or for
+// "Total", as in "1 1 0 0".
+pub fn Keyboard.counts(edit self, title: Str) -> Text {
+  row = record_row(@press("p"), title)
+  _ = @press("p")
+  row
+}
+
 pub fn read(text: Str) -> Screen {
   lines = text.lines()
   corners = lines[1].char_list()
@@ -43,7 +60,6 @@ pub fn read(text: Str) -> Screen {
   }
 }
 
-// Returns the four counts in the record's row for a level, or for "Total", as in "1 1 0 0".
 pub fn record_row(text: Str, title: Str) -> Text {
   (_, some(rows)) = text.cut_text("Given up") else panic("the record isn't open")
   for row in rows.lines() {
@@ -82,16 +98,16 @@ pub fn Screen.after_row(self) -> Text? {
   row.cut(' ').0.replace("]", "")
 }
 
-// Returns the keys for a swap that gives a turned copy of `wanted`.
-pub fn Screen.keys_to_make(self, wanted: Str) -> Text {
+// Returns the keys for a swap that gives a necklace that's wanted.
+pub fn Screen.keys_to_make(self, is_wanted: fn(Str) -> Bool) -> Text {
   for steps, word in turns(@ahead()) {
     for rule in 0..@rules.size {
       made = @world().swapped(rule, word) else continue
-      if turns(wanted).has(made) { return "{"d".repeat(steps)}{rule + 1}\r" }
+      if is_wanted(made) { return "{"d".repeat(steps)}{rule + 1}\r" }
     }
   }
 
-  panic("no swap gives {wanted}")
+  panic("no swap gives a necklace that's wanted")
 }
 
 fn range_of(size: Size) -> List<Size> { List.filled_by(size, at => at) }
