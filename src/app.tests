@@ -1,9 +1,8 @@
-import ./fixtures { beads, puzzle_of }
+import ./fixtures { app_with, beads, puzzle_of, sample_puzzle }
 import ./model
 
-// Par is 2: rule 0 at the last bead, and then rule 1 at the last bead.
 fn after(actions: [Action], level: Level = 1) -> App {
-  var app = App.with_puzzle(puzzle_of("RB=G GG=Y", 5, "BGPR", "YP"), level, random.new(0))
+  var app = app_with(sample_puzzle(), level)
   for action in actions { app.act(action) }
   app
 }
@@ -161,7 +160,7 @@ test "the selection is always a real bead and rule" (seed: u64, actions: List<Ac
 
 // Returns how far this necklace has spun, once it has stopped on the target.
 fn final_spin(word: Str, target: Str) -> F64 {
-  var app = App.with_puzzle(puzzle_of("RB=G", 10, word, target), 1, random.new(0))
+  var app = app_with(puzzle_of("RB=G", 10, word, target))
   while app.is_spinning() { app.advance_spin() }
   app.spin()
 }

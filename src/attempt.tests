@@ -1,9 +1,9 @@
-import ./fixtures { puzzle_of }
+import ./fixtures { sample_puzzle }
 
-// Each letter is a step: d is a detour and back, w is the short way, h a hint, b a rewind and r a
+// Each letter is a step: d is a detour and back, w the solution, h a hint, b a rewind and r a
 // restart.
 fn best_after(steps: Str) -> Standing {
-  var attempt = Attempt.new(puzzle_of("RB=G GG=Y", 5, "BGPR", "YP"))
+  var attempt = Attempt.new(sample_puzzle())
   for step in steps.bytes {
     match step {
       'd' => for _ in 0..2 { expect attempt.play(Move { rule: 0, at: 1 }) }

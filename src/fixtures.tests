@@ -1,4 +1,7 @@
-// Short ways to write values in tests.
+// Short ways to write values in tests, and the puzzles that several files play.
+import random
+import ./app { App }
+import ./levels { Level }
 import ./necklace { Bead, Beads, letters }
 import ./model { World }
 import ./puzzle { Puzzle }
@@ -26,4 +29,24 @@ pub fn puzzle_of(rules: Str, max_beads: Size, start: Str, target: Str) -> Puzzle
 pub fn world_of(rules: Rules) -> World {
   words = rules.list.map(rule => "{letters(rule.left)}={letters(rule.right)}")
   World { rules: words.join(" "), max_beads: rules.max_beads }
+}
+
+// Par is 2: the first rule at the last bead, across the clasp, and then the second rule there.
+pub fn sample_puzzle(max_beads: Size = 5) -> Puzzle {
+  puzzle_of("RB=G GG=Y", max_beads, "BGPR", "YP")
+}
+
+pub fn app_with(take puzzle: Puzzle, level: Level = 1) -> App {
+  App.with_puzzle(puzzle, level, random.new(0))
+}
+
+// It has five rules and two moves to take back, so that one action can't pass for another.
+pub fn midgame() -> App {
+  var app = app_with(puzzle_of("RB=G GG=Y BY=P PR=B YY=R", 9, "RBRBPRBRB", "YPY"), level: 2)
+  for _ in 0..2 {
+    app.act(:next_fit)
+    app.act(:apply)
+  }
+
+  app
 }

@@ -1,9 +1,9 @@
 import random
-import ./fixtures { beads, puzzle_of, world_of }
+import ./fixtures { beads, puzzle_of, sample_puzzle, world_of }
 import ./levels
 import ./necklace { letters }
 
-fn sample() -> Game { Game.new(puzzle_of("RB=G GG=Y", 5, "BGPR", "YP")) }
+fn sample() -> Game { Game.new(sample_puzzle()) }
 
 test "a turned copy of the target wins" {
   var game = sample()

@@ -1,11 +1,10 @@
 // Types each key that README.md lists, in each way that terminals send it.
 import random
-import extra/term_ui as ui
 import extra/tui { Mods }
-import ./app { App }
-import ./fixtures { puzzle_of }
+import ./fixtures { midgame }
 import ./levels
-import ./view
+import ./player { Player, screen_after }
+import ./screen { Keyboard }
 
 const spellings: List<(Action, List<Text>)> = [
   (:clockwise, ["d", "\x1b[C", "\x1bOC"]),
@@ -29,28 +28,6 @@ const spellings: List<(Action, List<Text>)> = [
   (:record, ["p"]),
 ]
 
-// It has five rules and two moves to take back, so that one action can't pass for another.
-fn midgame() -> App {
-  puzzle = puzzle_of("RB=G GG=Y BY=P PR=B YY=R", 9, "RBRBPRBRB", "YPY")
-  var app = App.with_puzzle(puzzle, 2, random.new(0))
-  for _ in 0..2 {
-    app.act(:next_fit)
-    app.act(:apply)
-  }
-
-  app
-}
-
-fn render(edit session: ui.Session, edit app: App) -> Text {
-  session.render((edit provider) => with ui.View = edit provider { view.show(edit app) }).text()
-}
-
-fn screen_after(typed: Str, take app: App) -> Text {
-  var session = ui.Session.new((80, 24))
-  session.send_keys(typed)
-  render(edit session, edit app)
-}
-
 test "each key does its action, however the terminal sends it" {
   (action, ways) = spellings[each(0..spellings.size)]
   var before = midgame()
@@ -67,14 +44,13 @@ test "each key does its action, however the terminal sends it" {
 const dialogs: List<(Text, Text)> = [("?", "How to play"), ("p", "Given up")]
 
 test "any key closes a dialog, with any modifiers, and leaves the game as it was" (key: Key) {
-  var app = midgame(), session = ui.Session.new((80, 24))
-  before = render(edit session, edit app)
+  var player = Player.new(midgame())
+  before = player.press("")
   for (opener, words) in dialogs {
     for mods in Mods.all {
-      session.send_keys(opener)
-      expect render(edit session, edit app).contains(words)
-      session.send_event(:key(key, mods))
-      expect render(edit session, edit app) == before
+      expect player.press(opener).contains(words)
+      player.session.send_event(:key(key, mods))
+      expect player.press("") == before
     }
   }
 }
@@ -90,14 +66,13 @@ test "a listed key only closes a dialog, however the terminal sends it" {
 }
 
 test "any key but y keeps a puzzle that she's asked about, and does nothing else" (key: Key) {
-  var app = midgame(), session = ui.Session.new((80, 24))
-  before = render(edit session, edit app)
+  var player = Player.new(midgame())
+  before = player.press("")
   for mods in Mods.all {
     if key == :char('y') and mods == :plain { continue }
-    session.send_keys("n")
-    expect render(edit session, edit app).contains("Give up this puzzle?")
-    session.send_event(:key(key, mods))
-    expect render(edit session, edit app) == before
+    expect player.press("n").contains("Give up this puzzle?")
+    player.session.send_event(:key(key, mods))
+    expect player.press("") == before
   }
 }
 
@@ -112,19 +87,18 @@ const other_keys: List<Text> = spellings.map(((_, ways)) => ways[0]) + ["b", "h\
 
 test "without y, no keys lose a puzzle that she has begun, however long they're held" (seed: u64) {
   set_time_limit(120s)
-  var rng = random.new(seed), session = ui.Session.new((74, 20))
-  var app = App.new(1, random.new(rng.next()))
-  session.send_keys("h+h+h--")  // Three levels start with a puzzle to lose.
+  var rng = random.new(seed)
+  var player = Player.practicing(1, seed: rng.next())
+  _ = player.press("h+h+h--")  // Three levels start with a puzzle to lose.
   for _ in 0..15 {
     key = if rng.chance(0.3) { "n" } else { other_keys[rng.below(other_keys.size)] }
     for _ in 0..rng.between(1, 4) {
-      before = copy app
-      session.send_keys(key)
-      _ = render(edit session, edit app)
+      before = copy player.app
+      _ = player.press(key)
       for level in 1..=levels.last_level {
-        expect app.counts(level).given_up == 0
+        expect player.app.counts(level).given_up == 0
         if before.attempt_at(level) is some(begun) and begun.best is :begun {
-          expect app.attempt_at(level)?.game.puzzle == begun.game.puzzle
+          expect player.app.attempt_at(level)?.game.puzzle == begun.game.puzzle
         }
       }
     }
@@ -132,7 +106,7 @@ test "without y, no keys lose a puzzle that she has begun, however long they're 
 }
 
 test "q doesn't quit from a dialog" {
-  var app = midgame(), session = ui.Session.new((80, 24))
-  session.send_keys("{each("?", "p", "n")}q")
-  expect render(edit session, edit app) == screen_after("", midgame()) and not session.has_quit()
+  var player = Player.new(midgame())
+  expect player.press("{each("?", "p", "n")}q") == screen_after("", midgame())
+    and not player.session.has_quit()
 }

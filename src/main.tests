@@ -3,6 +3,7 @@ import sockets { FakeSignals }
 import system { FakeDisk, FakeEnv, FakeLog, FakeStdin, FakeStdout }
 import unix { FakeTerminal }
 import extra/tui
+import ./player { screen_after }
 
 with Env = FakeEnv.new(),
   Fs, Disk, FileInfo, FileControl = FakeDisk.new(),
@@ -11,6 +12,13 @@ with Env = FakeEnv.new(),
   Stdin = FakeStdin { input: [], stays_open: true },
   Stdout, Console = FakeStdout.new(),
   Terminal = FakeTerminal.new()
+
+// Returns what was on the screen when the program left it.
+fn last_screen() -> Text {
+  var pane = tui.Pane.new(80, 24, 0)
+  _ = pane.push(Stdout.out.cut_bytes("\x1b[?1049l").0)
+  pane.frame(0).text()
+}
 
 test "q quits, and the terminal is put back" {
   // If the q were lost, the program would rightly keep running.
@@ -26,12 +34,7 @@ test "the options choose the level and the puzzle" {
   Env.arguments = ["--level", "4", "--seed", "7"]
   Stdin.after(1s, "q")
   expect main() == 0
-
-  var screen = tui.Pane.new(80, 24, 0), session = ui.Session.new((80, 24))
-  var app = App.new(4, random.new(7))
-  _ = screen.push(Stdout.out.cut_bytes("\x1b[?1049l").0)  // up to where it leaves the full screen
-  expected = session.render((edit provider) => with ui.View = edit provider { view.show(edit app) })
-  expect screen.frame(0).text() == expected.text()
+  expect last_screen() == screen_after("", App.new(4, random.new(7)))
 }
 
 test "without a seed, two runs deal different puzzles" {
@@ -53,10 +56,7 @@ test "keys that are typed before the first frame aren't lost" {
   Stdin.after(0s, "++")
   Stdin.after(1s, "q")
   expect main() == 0
-
-  var screen = tui.Pane.new(80, 24, 0)
-  _ = screen.push(Stdout.out.cut_bytes("\x1b[?1049l").0)
-  expect screen.frame(0).text().contains("Level 3")
+  expect last_screen().contains("Level 3")
 }
 
 test "a level that doesn't exist is refused" {

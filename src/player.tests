@@ -3,11 +3,12 @@ import random
 import extra/term_ui as ui
 import extra/tui { Frame }
 import ./app { App }
+import ./fixtures { app_with, sample_puzzle }
 import ./levels { Level }
 import ./screen { Keyboard }
 import ./view
 
-pub const usual_window: (Int, Int) = (80, 24)
+const usual_window: (Int, Int) = (80, 24)
 pub const smallest_window: (Int, Int) = (74, 20)
 
 pub data Player { app: App, session: ui.Session }
@@ -32,4 +33,10 @@ pub Player is Keyboard {
     @session.send_keys(keys)
     @frame().text()
   }
+}
+
+// Returns the text on the screen after a new player has typed these keys.
+pub fn screen_after(keys: Str, take app: App = app_with(sample_puzzle())) -> Text {
+  var player = Player.new(app)
+  player.press(keys)
 }

@@ -74,10 +74,15 @@ test "the sample opens, and is written back as it was, with no free hint" {
 
 test "the save opens after each step, when her only hints are free ones" {
   detour: List<Action> = [:pick_rule(1), :apply, :apply]
-  short_way: List<Action> = [:apply, :pick_rule(0), :next_fit, :apply]
-  long_way = detour + short_way
+  actions_at_par: List<Action> = [:apply, :pick_rule(0), :next_fit, :apply]
+  actions_over_par = detour + actions_at_par
   var app = played([:clockwise])
-  for action in long_way + [:rewind] + short_way + [:restart] + long_way + [:rewind] {
+  for action in actions_over_par
+      + [:rewind]
+      + actions_at_par
+      + [:restart]
+      + actions_over_par
+      + [:rewind] {
     app.act(action)
     expect_it_to_come_back(app)
   }

@@ -1,28 +1,14 @@
-// A Session runs the view with no terminal.
+// What the screen shows. Most of these play fixtures.sample_puzzle.
 import random
 import extra/tui { Color }
-import ./fixtures { puzzle_of }
+import ./fixtures { app_with, puzzle_of, sample_puzzle }
+import ./player { Player, screen_after, smallest_window }
+import ./screen { Keyboard }
 
 const left = "\x1b[D"
 const right = "\x1b[C"
 const up = "\x1b[A"
 const down = "\x1b[B"
-
-// Par is 2: rule 1 across the clasp, and then rule 2.
-fn sample(max_beads: Size = 5) -> App {
-  App.with_puzzle(puzzle_of("RB=G GG=Y", max_beads, "BGPR", "YP"), 1, random.new(0))
-}
-
-fn render(edit session: ui.Session, edit app: App) -> Text {
-  session.render((edit provider) => with ui.View = edit provider { show(edit app) }).text()
-}
-
-// Returns the text on the screen after these keys are typed.
-fn screen_after(keys: Str, take app: App = sample()) -> Text {
-  var session = ui.Session.new((80, 24))
-  session.send_keys(keys)
-  render(edit session, edit app)
-}
 
 test "the screen shows the score, the limit and the rules" {
   expect screen_after("").contains(each("Level 1", "Moves 0", "Par 2", "Yours: 4/5 beads"))
@@ -44,7 +30,7 @@ test "the preview shows a swap across the clasp, and costs no move" {
 test "the screen says why a move can't be played, and Enter does nothing" {
   expect screen_after("\r").contains(each("Rule 1 doesn't match", "Press Tab", "Moves 0"))
   expect screen_after("2").contains("Rule 2 doesn't fit anywhere")
-  expect screen_after("{right}\r", sample(max_beads: 4))
+  expect screen_after("{right}\r", app_with(sample_puzzle(max_beads: 4)))
     .contains(each("more than 4 beads", "Moves 0"))
 }
 
@@ -65,14 +51,15 @@ test "a win is called perfect only if it's at par, with no hint before it" {
 }
 
 test "the longest perfect result fits in the smallest window" {
-  var app = App.new(10, random.new(0)), session = ui.Session.new((74, 20))
+  var player = Player.practicing(10, seed: 0)
+  edit app = player.app
   for move in copy app.game().puzzle.solution {
     app.act(:pick_rule(move.rule))
     while app.selected.at != move.at { app.act(:clockwise) }
     app.act(:apply)
   }
 
-  expect render(edit session, edit app).contains("no shorter way! A perfect win.")
+  expect player.press("").contains("no shorter way! A perfect win.")
 }
 
 test "Backspace undoes on a terminal that sends it as Ctrl-H" {
@@ -81,7 +68,7 @@ test "Backspace undoes on a terminal that sends it as Ctrl-H" {
 
 test "a win that's just one move over par isn't called par" {
   puzzle = puzzle_of("R=G G=B R=B B=Y", 2, "RP", "YP")
-  screen = screen_after("1\r2\r4\r", App.with_puzzle(puzzle, 1, random.new(0)))
+  screen = screen_after("1\r2\r4\r", app_with(puzzle))
   expect screen.contains("Solved in 3 moves. That's 1 over par.")
 }
 
@@ -102,9 +89,9 @@ test "the necklace marks the beads to be swapped, and where else the rule fits" 
 }
 
 test "a letter has the same color wherever it's drawn, and no other letter has that color" {
-  var app = App.with_puzzle(puzzle_of("RB=G GY=P", 6, "RBYGP", "PGP"), 1, random.new(0))
-  var session = ui.Session.new((80, 24)), painted = Set<(Text, Color)>()
-  frame = session.render((edit provider) => with ui.View = edit provider { show(edit app) })
+  var player = Player.new(app_with(puzzle_of("RB=G GY=P", 6, "RBYGP", "PGP")))
+  var painted = Set<(Text, Color)>()
+  frame = player.frame()
   for row in frame.runs() {
     for run in row {
       if run.style.background is :usual { continue }
@@ -117,47 +104,43 @@ test "a letter has the same color wherever it's drawn, and no other letter has t
 }
 
 test "a window that's too small says so, and the game is still there when it grows" {
-  var app = sample(), session = ui.Session.new(each((73, 24), (80, 19)))
-  expect render(edit session, edit app).contains("at least 74 by 20")
-  session.resize((74, 20))
-  expect render(edit session, edit app).contains("Par 2")
+  var player = Player.new(app_with(sample_puzzle()), each((73, 24), (80, 19)))
+  expect player.press("").contains("at least 74 by 20")
+  player.session.resize(smallest_window)
+  expect player.press("").contains("Par 2")
 }
 
 test "while the window is too small to show a preview, only q does anything" {
-  var app = sample(), session = ui.Session.new((80, 24))
-  session.send_keys("{left}\r2")
-  before = render(edit session, edit app)
+  var player = Player.new(app_with(sample_puzzle()))
+  before = player.press("{left}\r2")
 
-  session.resize(each((73, 24), (80, 19)))
-  session.send_keys(each("\r", "u", "r", "h", "n", "+", "d", "?", "p"))
-  expect render(edit session, edit app).contains("at least 74 by 20")
-  session.resize((80, 24))
-  expect render(edit session, edit app) == before
+  player.session.resize(each((73, 24), (80, 19)))
+  expect player.press(each("\r", "u", "r", "h", "n", "+", "d", "?", "p"))
+    .contains("at least 74 by 20")
+  player.session.resize((80, 24))
+  expect player.press("") == before
 }
 
 test "q quits from a window that's too small, even if the help was open" {
-  var app = sample(), session = ui.Session.new((80, 24))
-  session.send_keys(each("", "?"))
-  _ = render(edit session, edit app)
-  session.resize((60, 15))
-  expect render(edit session, edit app).contains("press q to quit")
-  session.send_keys("q")
-  _ = render(edit session, edit app)
-  expect session.has_quit()
+  var player = Player.new(app_with(sample_puzzle()))
+  _ = player.press(each("", "?"))
+  player.session.resize((60, 15))
+  expect player.press("").contains("press q to quit")
+  _ = player.press("q")
+  expect player.session.has_quit()
 }
 
 test "the longest title fits in the smallest window" {
   puzzle = puzzle_of("RB=G", 10, "RBYYYYYYYY", "GYYYYYYYY")
-  var app = App.with_puzzle(puzzle, 10, random.new(0)), session = ui.Session.new((74, 20))
-  expect render(edit session, edit app).contains("Yours: 10/10 beads")
+  var player = Player.new(app_with(puzzle, level: 10), smallest_window)
+  expect player.press("").contains("Yours: 10/10 beads")
 }
 
 test "nothing is cut off in the smallest window, whatever is typed" (seed: u64, choices: List<u8>) {
   keys = ["a", "d", "w", "s", "5", "\t", "\r", "h", "h\r", "u", "r", "b", "n", "+", "-", "?", "p"]
-  var app = App.new(1 + Int(seed % 10), random.new(seed)), session = ui.Session.new((74, 20))
+  var player = Player.practicing(1 + Int(seed % 10), seed)
   for choice in choices.first_items(30) {
-    session.send_keys(keys[choice % keys.size])
-    expect not render(edit session, edit app).contains("…")
+    expect not player.press(keys[choice % keys.size]).contains("…")
   }
 }
 
@@ -167,11 +150,10 @@ test "? opens the help, and the key that closes it does nothing else" {
 }
 
 test "a failed save is shown in the smallest window, whichever dialog is open" {
-  var app = sample(), session = ui.Session.new((74, 20))
-  session.send_keys(each("", "?", "p", "hn", "h\rh\r"))
-  expect not render(edit session, edit app).contains("Not saved")
-  app.note_saving(worked: false)
-  expect render(edit session, edit app).contains("Not saved")
+  var player = Player.new(app_with(sample_puzzle()), smallest_window)
+  expect not player.press(each("", "?", "p", "hn", "h\rh\r")).contains("Not saved")
+  player.app.note_saving(worked: false)
+  expect player.press("").contains("Not saved")
 }
 
 test "Shift-Tab closes the help" { expect screen_after("?\x1b[Z") == screen_after("") }
@@ -183,19 +165,19 @@ fn ring_letters(screen: Str, column: Size) -> List<List<Char>> {
 
 test "after a win, the necklace spins until it lines up with the target" {
   puzzle = puzzle_of("RB=G", 5, "RBYPP", each("YPPG", "PPGY", "PGYP"))
-  var app = App.with_puzzle(puzzle, 1, random.new(0)), session = ui.Session.new((80, 24))
+  var player = Player.new(app_with(puzzle))
 
   // It's won again after an undo.
   for keys in ["\r", "u\r"] {
-    session.send_keys(keys)
-    var screen = render(edit session, edit app)
+    var screen = player.press(keys)
     expect ring_letters(screen, 0) != ring_letters(screen, 27)
     for _ in 0..25 {
-      session.advance(40ms)
-      screen = render(edit session, edit app)
+      player.session.advance(40ms)
+      screen = player.press("")
     }
 
-    expect ring_letters(screen, 0) == ring_letters(screen, 27) and session.next_timeout() is none
+    expect ring_letters(screen, 0) == ring_letters(screen, 27)
+      and player.session.next_timeout() is none
   }
 }
 
