@@ -7,18 +7,8 @@ fn drawn(word: Str, size: (Int, Int), marks: Marks = Marks {}, max_beads: Size =
   frame.text()
 }
 
-// Reads the letters in a picture by their angle around its center, clockwise from the top.
-fn read_clockwise(picture: Str, size: (Int, Int)) -> Text {
-  var found = List<(F64, Char)>()
-  for row, line in picture.lines() {
-    for column, char in line.char_list() {
-      if char is not 'A'..='Z' { continue }
-      (x, y) = (F64(column - (size.0 - 1) / 2), F64(row - (size.1 - 1) / 2))
-      found.push(((-x).atan2(y), char))
-    }
-  }
-
-  found.sorted_by(((angle, _)) => angle).map(((_, char)) => "{char}").join("")
+fn read_back(picture: Str, size: (Int, Int)) -> screen.Ring {
+  screen.read_ring(picture.lines().map(line => line.pad_end(size.0).char_list()))
 }
 
 test "every bead can be read, clockwise from the clasp, at any size" {
@@ -26,8 +16,12 @@ test "every bead can be read, clockwise from the clasp, at any size" {
   word = "RGBYPPBGRY"[..each(1..=10)]
   marks = Marks { cursor: 0, bracketed: 3, fits: [0, 1, 2, 3, 4, 5, 6, 7, 8, 9] }
   picture = drawn(word, size, marks, max_beads: max(word.size, each(6, 10)))
-  expect read_clockwise(picture, size) == word and picture.count("∞") == 1
+  expect read_back(picture, size).beads == word and picture.count("∞") == 1
   expect picture.count("•") == word.size - 1
+
+  // The clasp is at the top, straight above the center.
+  upper_half = picture.lines()[..(size.1 - 1) / 2]
+  expect upper_half.any(line => line.char_list().find('∞') == (size.0 - 1) / 2)
 }
 
 // Draws the arrow at one bead and a dot at each of the others, and reads them back.
@@ -35,9 +29,9 @@ fn expect_readable_marks(size: (Int, Int), bead_count: Size, max_beads: Size, cu
   word = "RGBYPPBGRY"[..bead_count]
   fits: List<Size> = List.filled_by(bead_count, at => at)
   picture = drawn(word, size, Marks { cursor, bracketed: 1, fits }, max_beads)
-  seen = screen.read_ring(picture.lines().map(line => line.pad_end(size.0).char_list()))
   dots = fits.filter(at => at != cursor)
-  expect seen == screen.Ring { beads: word, arrow: cursor, bracketed: [cursor], dots }
+  expect read_back(picture, size)
+    == screen.Ring { beads: word, arrow: cursor, bracketed: [cursor], dots }
 }
 
 test "a dot isn't halfway between two of seven beads, in the smallest window" {
