@@ -50,3 +50,8 @@ pub fn midgame() -> App {
 
   app
 }
+
+// Level 1 with seed 7 deals GRRR, with the rules GG ↔ B and GRR ↔ R, and the target BRRRR. These
+// keys win it in 2 moves, and in 4.
+pub const keys_at_par = "2d\r1a\r"
+pub const keys_over_par = "2d\r\ra{keys_at_par}"

@@ -1,32 +1,8 @@
-// Types each key that README.md lists, in each way that terminals send it.
-import random
+// Which key does what, in each way that terminals send it. The answers to n are in give_up.tests.
 import extra/tui { Mods }
-import ./fixtures { midgame }
-import ./levels
-import ./player { Player, screen_after }
+import ./fixtures { app_with, midgame, sample_puzzle }
+import ./player { Player, screen_after, spellings }
 import ./screen { Keyboard }
-
-const spellings: List<(Action, List<Text>)> = [
-  (:clockwise, ["d", "\x1b[C", "\x1bOC"]),
-  (:counterclockwise, ["a", "\x1b[D", "\x1bOD"]),
-  (:next_rule, ["s", "\x1b[B", "\x1bOB"]),
-  (:previous_rule, ["w", "\x1b[A", "\x1bOA"]),
-  (:pick_rule(0), ["1"]),
-  (:pick_rule(1), ["2"]),
-  (:pick_rule(2), ["3"]),
-  (:pick_rule(3), ["4"]),
-  (:pick_rule(4), ["5"]),
-  (:next_fit, ["\t"]),
-  (:apply, [" ", "\r", "\x1bOM"]),
-  (:undo, ["u", "\x7f", "\x08"]),
-  (:restart, ["r"]),
-  (:hint, ["h"]),
-  (:next_puzzle, ["n"]),
-  (:harder, ["+", "="]),
-  (:easier, ["-"]),
-  (:help, ["?"]),
-  (:record, ["p"]),
-]
 
 test "each key does its action, however the terminal sends it" {
   (action, ways) = spellings[each(0..spellings.size)]
@@ -65,48 +41,34 @@ test "a listed key only closes a dialog, however the terminal sends it" {
   }
 }
 
-test "any key but y keeps a puzzle that she's asked about, and does nothing else" (key: Key) {
-  var player = Player.new(midgame())
-  before = player.press("")
-  for mods in Mods.all {
-    if key == :char('y') and mods == :plain { continue }
-    expect player.press("n").contains("Give up this puzzle?")
-    player.session.send_event(:key(key, mods))
-    expect player.press("") == before
-  }
-}
-
-test "only y gives up, whatever else is typed at the question" {
-  typed = "{Char(each(u8(' ')..='~'))}"
-  kept = screen_after("n{typed}", midgame()) == screen_after("", midgame())
-  expect kept == (typed != "y")
-}
-
-// Every key that the game uses, but for y and q. A hint with its swap is there to get puzzles won.
-const other_keys: List<Text> = spellings.map(((_, ways)) => ways[0]) + ["b", "h\r"]
-
-test "without y, no keys lose a puzzle that she has begun, however long they're held" (seed: u64) {
-  set_time_limit(120s)
-  var rng = random.new(seed)
-  var player = Player.practicing(1, seed: rng.next())
-  _ = player.press("h+h+h--")  // Three levels start with a puzzle to lose.
-  for _ in 0..15 {
-    key = if rng.chance(0.3) { "n" } else { other_keys[rng.below(other_keys.size)] }
-    for _ in 0..rng.between(1, 4) {
-      before = copy player.app
-      _ = player.press(key)
-      for level in 1..=levels.last_level {
-        expect player.app.counts(level).given_up == 0
-        if before.attempt_at(level) is some(begun) and begun.best is :begun {
-          expect player.app.attempt_at(level)?.game.puzzle == begun.game.puzzle
-        }
-      }
-    }
-  }
+test "? opens the help, and the key that closes it does nothing else" {
+  (escape, shift_tab) = ("\x1b", "\x1b[Z")
+  expect screen_after("?").contains("How to play")
+  expect screen_after("?{each("n", "d", "q", "?", escape, shift_tab)}") == screen_after("")
 }
 
 test "q doesn't quit from a dialog" {
   var player = Player.new(midgame())
   expect player.press("{each("?", "p", "n")}q") == screen_after("", midgame())
     and not player.session.has_quit()
+}
+
+test "while the window is too small to show a preview, only q does anything" {
+  var player = Player.new(app_with(sample_puzzle()))
+  before = player.press("\x1b[D\r2")
+
+  player.session.resize(each((73, 24), (80, 19)))
+  expect player.press(each("\r", "u", "r", "h", "n", "+", "d", "?", "p"))
+    .contains("at least 74 by 20")
+  player.session.resize((80, 24))
+  expect player.press("") == before
+}
+
+test "q quits from a window that's too small, even if the help was open" {
+  var player = Player.new(app_with(sample_puzzle()))
+  _ = player.press(each("", "?"))
+  player.session.resize((60, 15))
+  expect player.press("").contains("press q to quit")
+  _ = player.press("q")
+  expect player.session.has_quit()
 }

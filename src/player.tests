@@ -2,7 +2,7 @@
 import random
 import extra/term_ui as ui
 import extra/tui { Frame }
-import ./app { App }
+import ./app { Action, App }
 import ./fixtures { app_with, sample_puzzle }
 import ./levels { Level }
 import ./screen { Keyboard }
@@ -10,6 +10,29 @@ import ./view
 
 const usual_window: (Int, Int) = (80, 24)
 pub const smallest_window: (Int, Int) = (74, 20)
+
+// Each way that terminals send the keys for an action. b isn't here, since it needs a win.
+pub const spellings: List<(Action, List<Text>)> = [
+  (:clockwise, ["d", "\x1b[C", "\x1bOC"]),
+  (:counterclockwise, ["a", "\x1b[D", "\x1bOD"]),
+  (:next_rule, ["s", "\x1b[B", "\x1bOB"]),
+  (:previous_rule, ["w", "\x1b[A", "\x1bOA"]),
+  (:pick_rule(0), ["1"]),
+  (:pick_rule(1), ["2"]),
+  (:pick_rule(2), ["3"]),
+  (:pick_rule(3), ["4"]),
+  (:pick_rule(4), ["5"]),
+  (:next_fit, ["\t"]),
+  (:apply, [" ", "\r", "\x1bOM"]),
+  (:undo, ["u", "\x7f", "\x08"]),
+  (:restart, ["r"]),
+  (:hint, ["h"]),
+  (:next_puzzle, ["n"]),
+  (:harder, ["+", "="]),
+  (:easier, ["-"]),
+  (:help, ["?"]),
+  (:record, ["p"]),
+]
 
 pub data Player { app: App, session: ui.Session }
 

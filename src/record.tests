@@ -1,10 +1,7 @@
 // Plays by the keys, from `--level 1 --seed 7`, and reads the record from the smallest window.
+import ./fixtures { keys_at_par, keys_over_par }
 import ./player { Player }
 import ./screen { Keyboard }
-
-// It deals GRRR, with the rules GG ↔ B and GRR ↔ R, and the target BRRRR.
-const keys_at_par = "2d\r1a\r"
-const keys_over_par = "2d\r\ra{keys_at_par}"
 
 test "a puzzle counts once, by its best win, from the moment of that win" {
   var player = Player.practicing(1, seed: 7)
@@ -26,38 +23,6 @@ test "a hint is remembered through a restart and a visit to another level" {
   next = player.read_after("n-")
   expect next.level == 1 and next.moves == 0 and next.target.beads != "BRRRR"
   expect player.counts("1") == "1 1 0 0"
-}
-
-test "n asks before a puzzle that she has begun is given up" {
-  var player = Player.practicing(1, seed: 7)
-  expect player.press("{each("2d\ru", "2d\rr", "h", "2d\ru+-")}n").contains("Give up this puzzle?")
-  kept = player.read_after("+")
-  expect kept.level == 1 and kept.target.beads == "BRRRR" and player.counts("1") == "0 0 0 0"
-  second = player.read_after("ny")
-  expect second.level == 1 and second.target != kept.target and player.counts("1") == "0 0 0 1"
-  expect player.read_after("n").world() != second.world()
-  expect player.counts("1") == "0 0 0 1" and player.counts("Total") == "0 0 0 1"
-}
-
-test "holding n after a win keeps the next level's puzzle, and y gives it up" {
-  var player = Player.practicing(1, seed: 7)
-  begun = player.read_after("+")
-  held = player.press("h\r-h\rh\r{"n".repeat(11)}")
-  expect not held.contains("Give up") and player.counts("2") == "0 0 0 0"
-  kept = player.read_after("")
-  expect kept.level == 2 and kept.moves == 1 and kept.target == begun.target
-  expect player.press("y") == held
-  expect player.press("n").contains("Press y to give it up for a new one.")
-  dealt = player.read_after("y")
-  expect dealt.level == 2 and dealt.moves == 0 and dealt.world() != kept.world()
-  expect player.counts("2") == "0 0 0 1"
-}
-
-test "n doesn't ask after a swap that couldn't be played, or about a puzzle that she has won" {
-  var player = Player.practicing(1, seed: 7)
-  _ = player.press(each("1\r\tw", "{keys_at_par}u", "{keys_at_par}rh+-"))
-  before = player.counts("1")
-  expect player.read_after("n").target.beads != "BRRRR" and player.counts("1") == before
 }
 
 test "each level has its own row, and the last row adds them up" {

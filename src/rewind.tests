@@ -90,13 +90,6 @@ test "b goes by the win on the screen, and not by her best" {
   expect player.counts("1") == "1 1 1 0"
 }
 
-test "b only closes the question about giving up" {
-  var player = Player.practicing(1, seed: 7)
-  astray = player.play("RR")
-  expect player.press("n").contains("Give up this puzzle?")
-  expect player.read_after("b") == astray
-}
-
 test "a win at par after b shows no hints, but isn't perfect" {
   var player = Player.practicing(1, seed: 7)
   _ = player.play(necklaces_over_par)

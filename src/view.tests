@@ -62,10 +62,6 @@ test "the longest perfect result fits in the smallest window" {
   expect player.press("").contains("no shorter way! A perfect win.")
 }
 
-test "Backspace undoes on a terminal that sends it as Ctrl-H" {
-  expect screen_after("d\r\x08").contains("Moves 0")
-}
-
 test "a win that's just one move over par isn't called par" {
   puzzle = puzzle_of("R=G G=B R=B B=Y", 2, "RP", "YP")
   screen = screen_after("1\r2\r4\r", app_with(puzzle))
@@ -110,26 +106,6 @@ test "a window that's too small says so, and the game is still there when it gro
   expect player.press("").contains("Par 2")
 }
 
-test "while the window is too small to show a preview, only q does anything" {
-  var player = Player.new(app_with(sample_puzzle()))
-  before = player.press("{left}\r2")
-
-  player.session.resize(each((73, 24), (80, 19)))
-  expect player.press(each("\r", "u", "r", "h", "n", "+", "d", "?", "p"))
-    .contains("at least 74 by 20")
-  player.session.resize((80, 24))
-  expect player.press("") == before
-}
-
-test "q quits from a window that's too small, even if the help was open" {
-  var player = Player.new(app_with(sample_puzzle()))
-  _ = player.press(each("", "?"))
-  player.session.resize((60, 15))
-  expect player.press("").contains("press q to quit")
-  _ = player.press("q")
-  expect player.session.has_quit()
-}
-
 test "the longest title fits in the smallest window" {
   puzzle = puzzle_of("RB=G", 10, "RBYYYYYYYY", "GYYYYYYYY")
   var player = Player.new(app_with(puzzle, level: 10), smallest_window)
@@ -144,19 +120,12 @@ test "nothing is cut off in the smallest window, whatever is typed" (seed: u64, 
   }
 }
 
-test "? opens the help, and the key that closes it does nothing else" {
-  expect screen_after("?").contains("How to play")
-  expect screen_after("?{each("n", "d", "q", "?", "\x1b")}") == screen_after("")
-}
-
 test "a failed save is shown in the smallest window, whichever dialog is open" {
   var player = Player.new(app_with(sample_puzzle()), smallest_window)
   expect not player.press(each("", "?", "p", "hn", "h\rh\r")).contains("Not saved")
   player.app.note_saving(worked: false)
   expect player.press("").contains("Not saved")
 }
-
-test "Shift-Tab closes the help" { expect screen_after("?\x1b[Z") == screen_after("") }
 
 // Returns the letters in each row of the panel that begins at this column.
 fn ring_letters(screen: Str, column: Size) -> List<List<Char>> {
