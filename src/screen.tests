@@ -60,7 +60,7 @@ pub fn read(text: Str) -> Screen {
   }
 }
 
-pub fn record_row(text: Str, title: Str) -> Text {
+fn record_row(text: Str, title: Str) -> Text {
   (_, some(rows)) = text.cut_text("Given up") else panic("the record isn't open")
   for row in rows.lines() {
     for cell in row.split_text("│") {
