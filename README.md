@@ -150,7 +150,7 @@ and `require` lines that the compiler couldn't prove are checked at run time.
   dealt puzzle is accepted from one. Also that it remembers a free hint, and that older saves open.
 - That a save is refused for a false par, an illegal move, impossible counts, or rules and colors
   that its level wouldn't deal.
-- The file itself. src/store.tests runs the program on a simulated machine, with kills, power cuts,
+- The file itself. The tests in src/scenarios run the program on a simulated machine, with kills, power cuts,
   a full disk, several games at once, locks that are deleted or can't be used, and backups that are
   restored during play.
 - The line about unsaved progress, and the exit status, for each way of ending the game.

@@ -5,7 +5,7 @@ import extra/tui
 import server/scenarios {
   HostProcess, becomes_true, main_host, read_file, run_command, start_command, wait,
 }
-import ./screen { Keyboard, Screen }
+import /src/screen { Keyboard, Screen }
 
 // It's the hint's swap, since the puzzle is dealt at random.
 pub const swap = "h\r"
