@@ -17,6 +17,14 @@ test "each key does its action, however the terminal sends it" {
   }
 }
 
+test "capital letters do nothing" {
+  var player = Player.practicing(1, seed: 7)
+  before = player.press("h\r")
+  for letter in "ADWSURHNPBQY".chars {
+    expect player.press("{letter}") == before and not player.session.has_quit()
+  }
+}
+
 const dialogs: List<(Text, Text)> = [("?", "How to play"), ("p", "Given up")]
 
 test "any key closes a dialog, with any modifiers, and leaves the game as it was" (key: Key) {

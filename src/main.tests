@@ -4,6 +4,7 @@ import system { FakeDisk, FakeEnv, FakeLog, FakeStdin, FakeStdout }
 import unix { FakeTerminal }
 import extra/tui
 import ./player { screen_after }
+import ./screen
 
 with Env = FakeEnv.new(),
   Fs, Disk, FileInfo, FileControl = FakeDisk.new(),
@@ -35,6 +36,18 @@ test "the options choose the level and the puzzle" {
   Stdin.after(1s, "q")
   expect main() == 0
   expect last_screen() == screen_after("", App.new(4, random.new(7)))
+}
+
+test "a seed deals the puzzle that it always has" {
+  run_as_written()
+  Env.arguments = ["--level", "10", "--seed", "7"]
+  Stdin.after(1s, "q")
+  expect main() == 0
+
+  seen = screen.read(last_screen())
+  expect seen.yours.beads == "GPBBYBYG" and seen.target.beads == "GGYY"
+  expect seen.par == 10 and seen.max_beads == 10
+  expect seen.world().rules == "PB=Y YG=R PG=RP BR=GP PYP=GB"
 }
 
 test "without a seed, two runs deal different puzzles" {

@@ -1,5 +1,6 @@
-// Plays by the keys, from `--level 1 --seed 7`, and reads the record from the smallest window.
+// Plays by the keys, and reads the record from the smallest window.
 import ./fixtures { keys_at_par, keys_over_par }
+import ./model { turns }
 import ./player { Player }
 import ./screen { Keyboard }
 
@@ -23,6 +24,16 @@ test "a hint is remembered through a restart and a visit to another level" {
   next = player.read_after("n-")
   expect next.level == 1 and next.moves == 0 and next.target.beads != "BRRRR"
   expect player.counts("1") == "1 1 0 0"
+}
+
+test "a puzzle that's dealt again is a new one, and counts again" {
+  var player = Player.practicing(1, seed: 360)
+  first = player.read_after("nnn")
+  expect player.read_after("h\rh\r").is_won()
+  again = player.read_after("u{"n".repeat(15)}")
+  expect again.world() == first.world() and again.yours.beads == first.yours.beads
+  expect again.target != first.target and turns(first.target.beads).has(again.target.beads)
+  expect player.press("2a\r1d\r").contains("A perfect win") and player.counts("1") == "2 2 1 0"
 }
 
 test "each level has its own row, and the last row adds them up" {

@@ -1,8 +1,9 @@
 // Where the save is, and that the next run carries on from it.
-import server/scenarios { read_file, write_file }
+import file_details
+import server/scenarios { main_host, read_file, write_file }
 import /src/main
 import /src/screen { Keyboard, Screen }
-import ./machine { first_screen, is_same_position, start, swap, won_over_par }
+import ./machine { first_screen, is_same_position, make_link, start, swap, won_over_par }
 
 test "a run opens where the last one stopped, with its moves and hints" with scenarios {
   scenarios.run(main.main, autostart: false, () => {
@@ -112,5 +113,19 @@ test "the save is in the usual place, unless it's practice" with scenarios {
     expect not practice.press(swap).contains("Not saved") and read_file(file) == saved
     game.quit()
     expect first_screen("").level == 4
+  })
+}
+
+test "a save that's reached by a link is written and locked where the link leads" with scenarios {
+  scenarios.run(main.main, autostart: false, () => {
+    start("--save real").quit()
+    make_link("link", target: "real")
+    game = start("--save link")
+    game.type_and_wait(swap)
+    game.quit()
+
+    kind = main_host().run_function(() => file_details.metadata("link", follow: false)?.kind)
+    expect kind == :link and read_file("link.lock") is none
+    expect first_screen("--save real").moves == 1
   })
 }

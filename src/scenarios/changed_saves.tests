@@ -5,7 +5,8 @@ import server/scenarios { main_host, read_file, wait, write_file }
 import /src/main
 import /src/screen { Keyboard }
 import ./machine {
-  Running, changed, expect_both_wins, move, remove, start, swap, win_twice, won_over_par,
+  Running, changed, expect_both_wins, first_screen, make_link, move, remove, start, swap, win_twice,
+  won_over_par,
 }
 
 // `seen` is what the save held when this game last read or wrote it.
@@ -150,6 +151,35 @@ test "a backup that's restored during a save is only lost at one instant" with s
 
     // Nothing slow comes between its last look at the save and its rename.
     expect lost_after.size <= 1
+  })
+}
+
+test "a save that's changed behind a link is left alone, and called by the link's name"
+    with scenarios {
+  scenarios.run(main.main, autostart: false, () => {
+    earlier = start("--save real")
+    earlier.type_and_wait(swap)
+    earlier.quit()
+    make_link("link", target: "real")
+
+    var game = start("--save link")
+    write_file("real", "x")
+    expect game.press("u").contains("Not saved")
+    game.quit_unsaved("link", changed)
+    expect read_file("real") == "x"
+  })
+}
+
+test "a changed save that's put back just before she quits is written" with scenarios {
+  scenarios.run(main.main, autostart: false, () => {
+    var game = start("--save s")
+    _ = game.press("h")
+    own = read_file("s") else panic("nothing was saved")
+    write_file("s", "x")
+    expect game.press("\r").contains("Not saved")
+    write_file("s", own)
+    game.quit()
+    expect first_screen("--save s").moves == 1
   })
 }
 

@@ -113,3 +113,18 @@ test "a save that can't be written loses nothing if she only looks at it" with s
     game.quit()
   })
 }
+
+test "with no home folder, practice loses nothing, and any other game is unsaved from the start"
+    with scenarios {
+  scenarios.run(main.main, autostart: false, () => {
+    var practice = start("--seed 7")
+    expect not practice.press(swap).contains("Not saved")
+    practice.quit()
+
+    game = start("")
+    expect game.shown().contains("Not saved")
+    game.process.type_text("q")
+    expect game.process.wait_for_exit(5s) == 1
+    expect game.last_words() == ["necklace: your progress wasn't saved: there's no home folder"]
+  })
+}
