@@ -44,8 +44,6 @@ pub type App {
   // The cursor and the chosen rule. This is the move that's previewed and applied.
   pub readonly selected: Move = first_move,
   pub readonly dialog: Dialog? = none,
-  // Her last change couldn't be saved.
-  pub readonly is_unsaved: Bool = false,
   // After a win, how far her necklace has spun toward the target's position.
   spin_step: Size = 0,
   rng: Rng,
@@ -349,12 +347,6 @@ pub fn App.close_dialog(edit self) {
   claim identical(self, App { ..old self, dialog: none })
 
   @dialog = none
-}
-
-pub fn App.note_saving(edit self, worked: Bool) {
-  claim identical(self, App { ..old self, is_unsaved: not worked })
-
-  @is_unsaved = not worked
 }
 
 pub fn App.is_spinning(self) -> Bool { @game().is_won() and @spin_step < spin_steps }

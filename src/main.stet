@@ -38,8 +38,12 @@ claim never uses files except [
 // How long the program has to finish after a signal such as SIGTERM.
 const time_to_stop = 5s
 
-// One run of the game. Practice has no store.
-type Sitting { app: App, store: Store? = none }
+// One run of the game.
+type Sitting { app: App, saving: Saving }
+
+// Where her progress goes. Practice isn't meant to be saved, so it loses nothing. With no home
+// folder and no `--save`, it's all lost.
+type Saving = practice | no_home | in_store(Store)
 
 // She has a save that can't be used.
 data Refused { file: Text, reason: Text }
@@ -78,7 +82,7 @@ fn Sitting.start(options: Options) -> Sitting {
 
   first_level = options.level else 1
   if options.seed is some(seed) {
-    return Sitting { app: App.new(first_level, random.new(seed)) }
+    return Sitting { app: App.new(first_level, random.new(seed)), saving: :practice }
   }
 
   rng = random.new(Random.bytes(8).load_le64(0))
@@ -88,12 +92,7 @@ fn Sitting.start(options: Options) -> Sitting {
     store.usual_place()
   }
 
-  some(place) = chosen else {
-    var app = App.new(first_level, rng)
-    app.note_saving(worked: false)
-    return Sitting { app }
-  }
-
+  some(place) = chosen else return Sitting { app: App.new(first_level, rng), saving: :no_home }
   Sitting.carry_on(place, options.level, rng) catch e {
     reason = match e {
       io.Error(error) => reason_for(error)
@@ -114,17 +113,26 @@ fn Sitting.carry_on(place: Place, level: Level?, take rng: Rng) -> Sitting {
   }
 
   if level is some(wanted) { app.go_to(wanted) }
-  Sitting { app, store: opened }
+  Sitting { app, saving: :in_store(opened) }
 }
 
 fn Sitting.keep(edit self) {
-  if edit @store is some(open) { open.keep(edit @app) }
+  if edit @saving is :in_store(open) { open.keep(@app) }
+}
+
+fn Sitting.is_unsaved(self) -> Bool {
+  match @saving {
+    :practice => false
+    :no_home => true
+    :in_store(open) => open.is_unsaved()
+  }
 }
 
 fn Sitting.finish(take self) {
-  some(open) = take @store else {
-    if @app.is_unsaved { fail Lost.no_home }
-    return
+  open = match take @saving {
+    :practice => return
+    :no_home => fail Lost.no_home
+    :in_store(open) => open
   }
 
   file = open.name
@@ -143,7 +151,7 @@ fn run_on_screen(edit sitting: Sitting) -> (ui.Ending, unix.SignalKind?) {
   terminal.full_screen(time_to_stop, screen => with ScreenIo = screen.io() {
     sitting.keep()  // A puzzle may have been dealt already.
     ui.run_without_undo(ui.Options { uses_mouse: false }, (edit provider) => {
-      with ui.View = edit provider { view.show(edit sitting.app) }
+      with ui.View = edit provider { view.show(edit sitting.app, sitting.is_unsaved()) }
       sitting.keep()
     })
   })

@@ -34,7 +34,7 @@ pub const spellings: List<(Action, List<Text>)> = [
   (:record, ["p"]),
 ]
 
-pub data Player { app: App, session: ui.Session }
+pub data Player { app: App, session: ui.Session, is_unsaved: Bool = false }
 
 pub fn Player.new(take app: App, window: (Int, Int) = usual_window) -> Player {
   Player { app, session: ui.Session.new(window) }
@@ -48,7 +48,9 @@ pub fn Player.practicing(level: Level, seed: u64) -> Player {
 // Answers the keys that have been sent, and returns what's drawn, with its styles.
 pub fn Player.frame(edit self) -> Frame {
   edit app = @app
-  @session.render((edit provider) => with ui.View = edit provider { view.show(edit app) })
+  @session.render((edit provider) => with ui.View = edit provider {
+    view.show(edit app, @is_unsaved)
+  })
 }
 
 pub Player is Keyboard {

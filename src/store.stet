@@ -27,11 +27,14 @@ pub type Store {
   place: Place,
   // It's none until there's somewhere to make the lock's file.
   lock: io.Lock?,
-  // What the file held when this game last read or wrote it, or none for a new player.
+  // What the file held when this game last read or wrote it, or none for a new player. It only
+  // says what this game may write over, and not whether her progress is saved.
   pub readonly known: List<u8>?,
-  // The game after its last change, whether or not that was saved.
-  latest: Save? = none,
+  last_try: Try? = none,
 }
+
+// A try at saving the game as it stood. The latest is the one record of whether progress is saved.
+data Try { game: Save, worked: Bool }
 
 // The lock's file is there, and can't be used. Another game may be holding it.
 pub data BadLock { file: Text, reason: system.FsError }
@@ -81,19 +84,27 @@ fn take_lock(place: Place) -> io.Lock {
   }
 }
 
-// Saves the game if it has changed, and tells it whether that worked.
-pub fn Store.keep(edit self, edit app: App) {
-  now = Save.of(app)
-  if @latest == now { return }
-  app.note_saving(worked: true)
-  @write(now) catch _ { app.note_saving(worked: false) }
-  @latest = now
+// Her last change couldn't be saved.
+pub fn Store.is_unsaved(self) -> Bool { @last_try is some(last) and not last.worked }
+
+// Saves the game if it has changed since the last try.
+pub fn Store.keep(edit self, app: App) {
+  game = Save.of(app)
+  if @last_try is some(last) and last.game == game { return }
+  worked = {
+    @write(game)
+    true
+  } catch _ {
+    false
+  }
+
+  @last_try = Try { game, worked }
 }
 
 // Gives a change that couldn't be saved one last try, and fails if it's lost.
 pub fn Store.close(take self, app: App) {
   now = Save.of(app)
-  if @latest == now and not app.is_unsaved { return }
+  if @last_try is some(last) and last.worked and last.game == now { return }
   @write(now) catch e {
     // She may only have looked at a save that she can't write. But one that something else has
     // changed isn't this game's, and what's read from a failing disk may not last.

@@ -20,7 +20,8 @@ const muted = Style { dim: true }
 const good = Style { color: :green, bold: true }
 const bad = Style { color: :red, bold: true }
 
-pub fn show(edit app: App) {
+// `is_unsaved` says that her last change couldn't be saved.
+pub fn show(edit app: App, is_unsaved: Bool) {
   if ui.is_pressed(:char('q')) { ui.quit() }
   if app.is_spinning() and ui.every("spin", spin_period) { app.advance_spin() }
 
@@ -31,9 +32,9 @@ pub fn show(edit app: App) {
     }
 
     handle_keys(edit app)
-    board(app, columns)
+    board(app, is_unsaved, columns)
     match app.dialog {
-      some(:help) => help_dialog(app)
+      some(:help) => help_dialog(is_unsaved)
       some(:record) => record_dialog(app)
       some(:give_up) => give_up_dialog()
       none => {}
@@ -60,8 +61,8 @@ fn handle_keys(edit app: App) {
   })
 }
 
-fn board(app: App, columns: Size) {
-  score_line(app)
+fn board(app: App, is_unsaved: Bool, columns: Size) {
+  score_line(app, is_unsaved)
   ui.row(height: :fill, () => {
     necklaces(app, (columns - rules_width) / 2)
     rule_list(app)
@@ -72,19 +73,19 @@ fn board(app: App, columns: Size) {
   key_line(app)
 }
 
-fn score_line(app: App) {
+fn score_line(app: App, is_unsaved: Bool) {
   ui.row(gap: 3, padding: (1, 0), () => {
     ui.label("Necklace Swap", style: strong)
     ui.label("Level {app.level}")
-    save_notice(app)
+    save_notice(is_unsaved)
     ui.spacer()
     ui.label("Moves {app.game().moves.size}", style: strong)
     ui.label("Par {app.game().puzzle.par()}", style: strong)
   })
 }
 
-fn save_notice(app: App) {
-  if app.is_unsaved { ui.label("Not saved", style: bad) }
+fn save_notice(is_unsaved: Bool) {
+  if is_unsaved { ui.label("Not saved", style: bad) }
 }
 
 // The two panels are the same size, so that their beads are too.
@@ -229,7 +230,7 @@ fn key_line(app: App) {
   ]))
 }
 
-fn help_dialog(app: App) {
+fn help_dialog(is_unsaved: Bool) {
   ui.dialog("help", "How to play", width: :fixed(68), () => {
     ui.text(
       "Make your necklace into the target in as few moves as you can. It may end up turned, but "
@@ -243,7 +244,7 @@ fn help_dialog(app: App) {
     }
 
     ui.row(() => {
-      save_notice(app)  // In the smallest window, the help covers the one at the top.
+      save_notice(is_unsaved)  // In the smallest window, the help covers the one at the top.
       ui.spacer()
       ui.label("Press any key.", style: muted)
     })

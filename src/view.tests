@@ -123,7 +123,7 @@ test "nothing is cut off in the smallest window, whatever is typed" (seed: u64, 
 test "a failed save is shown in the smallest window, whichever dialog is open" {
   var player = Player.new(app_with(sample_puzzle()), smallest_window)
   expect not player.press(each("", "?", "p", "hn", "h\rh\r")).contains("Not saved")
-  player.app.note_saving(worked: false)
+  player.is_unsaved = true
   expect player.press("").contains("Not saved")
 }
 
