@@ -67,14 +67,6 @@ Lost is Shown {
   }
 }
 
-fn reason_for(error: io.Error) -> Text {
-  match error.reason {
-    :busy => "another game has it open"
-    :changed => "something else changed it"
-    else => "{error.reason}"
-  }
-}
-
 fn Sitting.start(options: Options) -> Sitting {
   // A save that's refused is left as it was, and practice doesn't open one.
   claim file_changes.Snapshot.replace_if_unchanged never called
@@ -95,8 +87,7 @@ fn Sitting.start(options: Options) -> Sitting {
   some(place) = chosen else return Sitting { app: App.new(first_level, rng), saving: :no_home }
   Sitting.carry_on(place, options.level, rng) catch e {
     reason = match e {
-      io.Error(error) => reason_for(error)
-      store.BadLock(lock) => "{lock}"
+      store.Fault(fault) => "{fault}"
       save.Damaged(damage) => damage.reason
     }
 
@@ -136,14 +127,7 @@ fn Sitting.finish(take self) {
   }
 
   file = open.name
-  open.close(@app) catch e {
-    reason = match e {
-      io.Error(error) => reason_for(error)
-      store.BadLock(lock) => "{lock}"
-    }
-
-    fail Lost.in_save(file, reason)
-  }
+  open.close(@app) catch fault { fail Lost.in_save(file, "{fault}") }
 }
 
 // Takes over the terminal, runs the view until it ends, and then puts the terminal back.

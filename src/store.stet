@@ -36,22 +36,32 @@ pub type Store {
 // A try at saving the game as it stood. The latest is the one record of whether progress is saved.
 data Try { game: Save, worked: Bool }
 
-// The lock's file is there, and can't be used. Another game may be holding it.
-pub data BadLock { file: Text, reason: system.FsError }
+// Why the save can't be opened or written.
+pub type Fault =
+  | in_save(system.FsError)
+  // The lock's file is there, and can't be used. Another game may be holding it.
+  | in_lock(file: Text, reason: system.FsError)
 
-pub BadLock is Shown {
-  fn text(self) -> LogLine { "can't use its lock file {@file}: {@reason}" }
+pub Fault is Shown {
+  fn text(self) -> LogLine {
+    match self {
+      :in_save(:busy) => "another game has it open"
+      :in_save(:changed) => "something else changed it"
+      :in_save(reason) => "{reason}"
+      :in_lock(file, reason) => "can't use its lock file {file}: {reason}"
+    }
+  }
 }
 
-// Fails with `busy` if another game has it open.
 pub fn Store.open(given: Place) -> Store {
   // Every name for the save has to lead to the same lock, and a folder or a device gets none.
-  place = Place { ..given, file: file_details.resolve_link(given.file) }
+  file = file_details.resolve_link(given.file) catch e { fail Fault.in_save(e.reason) }
+  place = Place { ..given, file }
   _ = contents(place.file)
 
   // A lock that can't be made is only a failure to save, so the game can start without it.
-  lock: io.Lock? = take_lock(place) catch io.Error(e) {
-    if e.reason is :busy { fail e }
+  lock: io.Lock? = take_lock(place) catch fault {
+    if fault is :in_save(:busy) | :in_lock(_, _) { fail fault }
     none
   }
 
@@ -59,11 +69,12 @@ pub fn Store.open(given: Place) -> Store {
 }
 
 fn contents(file: Path) -> List<u8>? {
-  opened = file_details.open_regular_file(file) catch io.Error { reason: :missing, .. } {
-    return none
+  opened = file_details.open_regular_file(file) catch e {
+    if e.reason is :missing { return none }
+    fail Fault.in_save(e.reason)
   }
 
-  opened.read_all()
+  opened.read_all() catch e { fail Fault.in_save(e.reason) }
 }
 
 fn take_lock(place: Place) -> io.Lock {
@@ -76,11 +87,8 @@ fn take_lock(place: Place) -> io.Lock {
     if place.folder is some(folder) { io.make_private_folders(folder) }
     io.lock(file, 0s)
   } catch e {
-    if was_there and e.reason is not :busy {
-      fail BadLock { file: file.display(), reason: e.reason }
-    }
-
-    fail e
+    if was_there and e.reason is not :busy { fail Fault.in_lock(file.display(), e.reason) }
+    fail Fault.in_save(e.reason)
   }
 }
 
@@ -108,7 +116,7 @@ pub fn Store.close(take self, app: App) {
   @write(now) catch e {
     // She may only have looked at a save that she can't write. But one that something else has
     // changed isn't this game's, and what's read from a failing disk may not last.
-    if e is io.Error { reason: :changed | :other, .. } { fail e }
+    if e is :in_save(:changed | :other) { fail e }
     if not (@peek() is some(bytes) and now.is_in(bytes)) { fail e }
   }
 }
@@ -132,7 +140,7 @@ fn Store.write(edit self, now: Save) {
   // A game keeps a lock that it gets late only if the save is still its own.
   late_lock: io.Lock? = if @lock is none { take_lock(@place) } else { none }
   found = contents(@place.file)
-  if found is not none and found != @known { fail io.error(@place.file, :changed) }
+  if found is not none and found != @known { fail Fault.in_save(:changed) }
   if late_lock is not none { @lock = late_lock }
 
   // Without the mode, a new save would be private, whatever her umask.
@@ -140,7 +148,7 @@ fn Store.write(edit self, now: Save) {
   Snapshot { bytes: found }.replace_if_unchanged(@place.file, bytes, mode: 0o666) catch e {
     // A save can fail, or be stopped by a signal, after its file is in place.
     if e.reason is not :changed and as_cleanup(() => @peek()) == bytes { @known = bytes }
-    fail e
+    fail Fault.in_save(e.reason)
   }
 
   @known = bytes
