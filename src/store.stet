@@ -109,24 +109,29 @@ pub fn Store.keep(edit self, app: App) {
   @last_try = Try { game, worked }
 }
 
-// Gives a change that couldn't be saved one last try, and fails if it's lost.
+// Gives a change that couldn't be saved one last try, and fails if it's lost. Nothing is lost if
+// the save holds this game anyway, as when she only looks at one that she can't write.
 pub fn Store.close(take self, app: App) {
-  now = Save.of(app)
-  if @last_try is some(last) and last.worked and last.game == now { return }
-  @write(now) catch e {
-    // She may only have looked at a save that she can't write. But one that something else has
-    // changed isn't this game's, and what's read from a failing disk may not last.
-    if e is :in_save(:changed | :other) { fail e }
-    if not (@peek() is some(bytes) and now.is_in(bytes)) { fail e }
+  game = Save.of(app)
+  if @last_try is some(last) and last.worked and last.game == game { return }
+  @write(game) catch fault {
+    is_saved_anyway = can_trust_the_save(fault) and @holds(game)
+    if not is_saved_anyway { fail fault }
   }
 }
+
+// A save that something else has changed isn't this game's, and what's read from a failing disk may
+// not last.
+fn can_trust_the_save(after: Fault) -> Bool { after is not :in_save(:changed | :other) }
+
+fn Store.holds(self, game: Save) -> Bool { @peek() is some(bytes) and game.is_in(bytes) }
 
 // Returns none if the save is gone or can't be read.
 fn Store.peek(self) -> List<u8>? {
   contents(@place.file) catch _ { none }
 }
 
-fn Store.write(edit self, now: Save) {
+fn Store.write(edit self, game: Save) {
   // It only asks to replace what this game last read or wrote, or a save that's gone.
   claim before Snapshot.replace_if_unchanged(expected, _, _, _) {
     expected.bytes is none or expected.bytes == old @known
@@ -137,14 +142,29 @@ fn Store.write(edit self, now: Save) {
     or any Snapshot.replace_if_unchanged(_, _, written, _) returned _ { @known == written }
     or any Snapshot.replace_if_unchanged(_, _, written, _) failed _ { @known == written }
 
-  // A game keeps a lock that it gets late only if the save is still its own.
-  late_lock: io.Lock? = if @lock is none { take_lock(@place) } else { none }
+  found = if @lock is none { @lock_late() } else { @own_contents() }
+  @replace(found, game.text().into_bytes())
+}
+
+// Returns what the save holds, or none if it's gone. Fails if something else has changed it.
+fn Store.own_contents(self) -> List<u8>? {
   found = contents(@place.file)
   if found is not none and found != @known { fail Fault.in_save(:changed) }
-  if late_lock is not none { @lock = late_lock }
+  found
+}
 
+// Takes the lock that couldn't be had at the start, and returns `own_contents`. The game keeps that
+// lock only if the save is still its own.
+fn Store.lock_late(edit self) -> List<u8>? {
+  lock = take_lock(@place)
+  found = @own_contents()
+  @lock = lock
+  found
+}
+
+// Puts `bytes` in the save, if that still holds what was `found` there.
+fn Store.replace(edit self, take found: List<u8>?, take bytes: List<u8>) {
   // Without the mode, a new save would be private, whatever her umask.
-  bytes = now.text().into_bytes()
   Snapshot { bytes: found }.replace_if_unchanged(@place.file, bytes, mode: 0o666) catch e {
     // A save can fail, or be stopped by a signal, after its file is in place.
     if e.reason is not :changed and as_cleanup(() => @peek()) == bytes { @known = bytes }
