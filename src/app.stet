@@ -1,5 +1,7 @@
 // What the player has selected, and what she can do. This module knows nothing about keys or the
-// screen.
+// screen. The terms that its claims use are in proofs/app.stet.
+part proofs/app
+
 import random { Rng }
 import ./attempt { Attempt, Standing }
 import ./game { Game }
@@ -53,43 +55,6 @@ pub type App {
   claim not @waiting.has(@level)
   claim every _, aside in @waiting { not aside.game.is_won() }
 
-// The actions that may leave the puzzle for another.
-spec fn deals(action: Action) -> Bool { action is :next_puzzle | :harder | :easier }
-
-// `b` comes just after `a`, in a loop of this size.
-spec fn follows(a: Int, b: Int, size: Int) -> Bool { b == a + 1 or (b == 0 and a == size - 1) }
-
-// What a step of the cursor, or a choice of rule, leaves selected.
-spec fn is_steered(action: Action, before: App, now: Move) -> Bool {
-  was = before.selected
-  bead_count = before.game().beads.size
-  rule_count = before.game().puzzle.rules.list.size
-  match action {
-    :clockwise => now.rule == was.rule and follows(was.at, now.at, bead_count)
-    :counterclockwise => now.rule == was.rule and follows(now.at, was.at, bead_count)
-    :next_rule => now.at == was.at and follows(was.rule, now.rule, rule_count)
-    :previous_rule => now.at == was.at and follows(now.rule, was.rule, rule_count)
-    :pick_rule(rule) => now == if rule < rule_count { Move { rule, at: was.at } } else { was }
-    else => true
-  }
-}
-
-// She has had a hint in this puzzle, whether or not it was counted.
-spec fn App.was_helped(self) -> Bool { @attempt.hints_used > 0 or @attempt.had_free_hint }
-
-spec fn App.is_won_over_par(self) -> Bool {
-  @game().is_won() and @game().moves.size > @game().puzzle.solution.size
-}
-
-// The puzzle is one for this level, and nothing has been played or asked for.
-spec fn App.is_fresh(self) -> Bool {
-  levels.suits(@level, @game().puzzle)
-    and @game().moves.is_empty()
-    and @attempt.hint is none
-    and not @was_helped()
-    and @attempt.best == :untouched
-}
-
 pub fn App.new(level: Level, take rng: Rng) -> App {
   claim result.level == level and result.is_fresh()
 
@@ -124,24 +89,6 @@ pub fn App.attempt_at(self, level: Level) -> read Attempt? {
 
 pub fn App.finished_at(self, level: Level) -> Counts { @finished.get(level) else Counts {} }
 
-spec fn one_if(is_so: Bool) -> Int {
-  if is_so { 1 } else { 0 }
-}
-
-// What `counts` has to return, in numbers that can't overflow.
-spec data Score { solved: Int, at_par: Int, perfect: Int, given_up: Int }
-
-spec fn App.score(self, level: Level) -> Score {
-  over = @finished_at(level)
-  best = @attempt_at(level)?.best else :untouched
-  Score {
-    solved: over.solved + one_if(best is :over_par | :at_par | :perfect),
-    at_par: over.at_par + one_if(best is :at_par | :perfect),
-    perfect: over.perfect + one_if(best is :perfect),
-    given_up: over.given_up,
-  }
-}
-
 // Returns her record at a level, in which a puzzle counts from the moment that it's won.
 pub fn App.counts(self, level: Level) -> Counts {
   claim @score(level) == Score {
@@ -152,29 +99,6 @@ pub fn App.counts(self, level: Level) -> Counts {
   }
 
   @finished_at(level).plus(counts_for(@attempt_at(level)?.best else :untouched))
-}
-
-// Her puzzle is set aside unless it's won, and the other levels keep theirs. The level that she
-// has come to deals one only if it had none.
-spec fn App.has_come_from(self, before: App) -> Bool {
-  (before.attempt_at(@level) is not none or @is_fresh()) and every level: Level {
-    if level == before.level and before.game().is_won() {
-      @attempt_at(level) is none
-    } else {
-      @attempt_at(level) == before.attempt_at(level)
-        or (level == @level and before.attempt_at(level) is none)
-    }
-  }
-}
-
-// The win on the screen adds one to each count that it earns and that the puzzle hadn't earned yet.
-spec fn App.has_scored(self, earlier_best: Standing, was: Score, now: Score) -> Bool {
-  is_at_par = @game().moves.size == @game().puzzle.solution.size
-  is_perfect = is_at_par and not @was_helped()
-  now.solved == was.solved + one_if(earlier_best is :untouched | :begun)
-    and now.at_par == was.at_par + one_if(is_at_par and earlier_best is not :at_par | :perfect)
-    and now.perfect == was.perfect + one_if(is_perfect and earlier_best is not :perfect)
-    and now.given_up == was.given_up
 }
 
 pub fn App.act(edit self, action: Action) {
@@ -212,7 +136,7 @@ pub fn App.act(edit self, action: Action) {
   claim if action is :rewind and not rewinds { identical(self, old self) }
 
   // Nothing else touches the game, and nor does a swap that can't be played or comes after a win.
-  claim if action is not :apply | :undo | :restart | :rewind and not deals(action) {
+  claim if action is not :apply | :undo | :restart | :rewind and not asks_for_another(action) {
     @game() == (old self).game()
   }
 
@@ -228,21 +152,23 @@ pub fn App.act(edit self, action: Action) {
   claim if action is :record { @dialog == :record and @selected == old @selected }
 
   // A hint counts when there's none for this necklace yet, and only a new puzzle clears the count.
-  claim if not deals(action) {
+  claim if not asks_for_another(action) {
     is_new_hint = action is :hint and not (old self).game().is_won() and old @attempt.hint is none
     @attempt.hints_used == old @attempt.hints_used + if is_new_hint { 1 } else { 0 }
   }
 
-  claim if not deals(action) {
+  claim if not asks_for_another(action) {
     @attempt.had_free_hint == (old @attempt.had_free_hint or rewinds)
   }
 
-  claim if not deals(action) and action is not :hint and not rewinds {
+  claim if not asks_for_another(action) and action is not :hint and not rewinds {
     @attempt.hint == if @game().moves == (old self).game().moves { old @attempt.hint } else { none }
   }
 
   // The screen is frozen during a search, so only a new puzzle or a new hint may start one.
-  claim if not deals(action) and not rewinds and @attempt.hints_used == old @attempt.hints_used {
+  claim if not asks_for_another(action)
+      and not rewinds
+      and @attempt.hints_used == old @attempt.hints_used {
     search.shortest_route never called
   }
 
@@ -279,7 +205,7 @@ pub fn App.act(edit self, action: Action) {
   }
 
   // A puzzle remembers that it was begun, and its best win, so it can't be counted again.
-  claim if not deals(action) {
+  claim if not asks_for_another(action) {
     @attempt.best.is_at_least(old @attempt.best)
       and (@attempt.best == old @attempt.best or @attempt.best == @attempt.standing())
   }
@@ -326,7 +252,7 @@ pub fn App.go_to(edit self, level: Level) {
   next = @waiting.swap_remove(level) else Attempt.new(levels.deal(level, edit @rng))
   if @game().is_won() { @finish() } else { @waiting[@level] = @attempt }
   @level = level
-  (@attempt, @selected, @spin_step) = (next, first_move, 0)
+  @put_on_screen(next)
 }
 
 // She has been asked, and has said yes.
@@ -390,7 +316,11 @@ fn App.finish(edit self) { @finished[@level] = @counts(@level) }
 fn App.deal(edit self) {
   @finish()
   next = Attempt.new(levels.deal(@level, edit @rng))
-  (@attempt, @selected, @spin_step) = (next, first_move, 0)
+  @put_on_screen(next)
+}
+
+fn App.put_on_screen(edit self, take attempt: Attempt) {
+  (@attempt, @selected, @spin_step) = (attempt, first_move, 0)
 }
 
 fn App.go_to_next_fit(edit self) {
