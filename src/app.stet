@@ -102,117 +102,18 @@ pub fn App.counts(self, level: Level) -> Counts {
 }
 
 pub fn App.act(edit self, action: Action) {
-  // She gets the necklace that was previewed.
-  claim if action is :apply and not (old self).game().is_won() {
-    @game().beads == ((old self).game().preview(old @selected) else (old self).game().beads)
-  }
-
-  claim if action is :apply
-      and not (old self).game().is_won()
-      and (old self).game().preview(old @selected) is not none {
-    @game().moves == (old self).game().moves + [old @selected]
-  }
-
-  claim if action is :undo { @game() == (old self).game().undone() }
-  claim if action is :restart {
-    @game().puzzle == (old self).game().puzzle
-      and @game().beads == @game().puzzle.start
-      and @game().moves.is_empty()
-  }
-
-  claim if action is :hint and not (old self).game().is_won() {
-    @game() == (old self).game() and @attempt.hint is some(hint) and @selected == hint.move
-  }
-
-  // She goes back to where she lost par, with a hint selected that still makes it.
-  spec rewinds = action is :rewind and (old self).is_won_over_par()
-  claim if rewinds {
-    @game().is_rewound_from((old self).game())
-      and @attempt.hint is some(hint)
-      and @selected == hint.move
-      and @game().moves.size + hint.moves_left == @game().puzzle.solution.size
-  }
-
-  claim if action is :rewind and not rewinds { identical(self, old self) }
-
-  // Nothing else touches the game, and nor does a swap that can't be played or comes after a win.
-  claim if action is not :apply | :undo | :restart | :rewind and not asks_for_another(action) {
-    @game() == (old self).game()
-  }
-
-  claim if action is :apply
-      and ((old self).game().is_won() or (old self).game().preview(old @selected) is none) {
-    identical(self, old self)
-  }
-
-  // She can select any move: the cursor steps through every bead, and each rule can be picked.
-  claim if not (old self).game().is_won() { is_steered(action, old self, @selected) }
-
-  claim if action is :help { @dialog == :help and @selected == old @selected }
-  claim if action is :record { @dialog == :record and @selected == old @selected }
-
-  // A hint counts when there's none for this necklace yet, and only a new puzzle clears the count.
-  claim if not asks_for_another(action) {
-    is_new_hint = action is :hint and not (old self).game().is_won() and old @attempt.hint is none
-    @attempt.hints_used == old @attempt.hints_used + if is_new_hint { 1 } else { 0 }
-  }
-
-  claim if not asks_for_another(action) {
-    @attempt.had_free_hint == (old @attempt.had_free_hint or rewinds)
-  }
-
-  claim if not asks_for_another(action) and action is not :hint and not rewinds {
-    @attempt.hint == if @game().moves == (old self).game().moves { old @attempt.hint } else { none }
-  }
+  // What each action does to each part of the state is spelled out in proofs/app.stet.
+  claim is_game_right(action, old self, self)
+  claim is_selection_right(action, old self, self)
+  claim are_hints_right(action, old self, self)
+  claim are_levels_right(action, old self, self)
+  claim is_record_right(action, old self, self)
 
   // The screen is frozen during a search, so only a new puzzle or a new hint may start one.
   claim if not asks_for_another(action)
-      and not rewinds
+      and not rewinds(action, old self)
       and @attempt.hints_used == old @attempt.hints_used {
     search.shortest_route never called
-  }
-
-  // Any win opens the next level, whatever it took.
-  claim @level == match action {
-    :next_puzzle if (old self).game().is_won() => min(old @level + 1, 10)
-    :harder => min(old @level + 1, 10)
-    :easier => max(old @level - 1, 1)
-    else => old @level
-  }
-
-  claim if @level != old @level { @has_come_from(old self) } else { @waiting == old @waiting }
-  claim if action is :next_puzzle and @level == old @level and old @attempt.best != :begun {
-    @is_fresh()
-  }
-
-  // A puzzle that she has begun and never won isn't dropped. She's only asked.
-  claim if action is :next_puzzle and old @attempt.best == :begun {
-    identical(self, App { ..old self, dialog: :give_up })
-  }
-
-  claim if action is :harder | :easier and @level == old @level { identical(self, old self) }
-
-  // Only a swap that wins changes her record, and only at its own level.
-  claim every level: Level {
-    if action is :apply
-        and level == @level
-        and @game().is_won()
-        and not (old self).game().is_won() {
-      @has_scored(old @attempt.best, (old self).score(level), @score(level))
-    } else {
-      @score(level) == (old self).score(level)
-    }
-  }
-
-  // A puzzle remembers that it was begun, and its best win, so it can't be counted again.
-  claim if not asks_for_another(action) {
-    @attempt.best.is_at_least(old @attempt.best)
-      and (@attempt.best == old @attempt.best or @attempt.best == @attempt.standing())
-  }
-
-  // After a hint, even a free one, nothing that she does makes a puzzle perfect.
-  claim every level: Level {
-    if (old self).was_helped() { @score(level).perfect == (old self).score(level).perfect }
   }
 
   match action {
