@@ -8,6 +8,7 @@ pub type Standing = untouched | begun | over_par | at_par | perfect
 
 pub fn Standing.is_at_least(self, other: Standing) -> Bool { Int(self) >= Int(other) }
 
+// The claims say what play can leave, so that `resume` can refuse a save that holds anything else.
 pub type Attempt {
   pub readonly game: Game,
   // It's forgotten as soon as the necklace changes.
@@ -18,13 +19,21 @@ pub type Attempt {
   // The most that she has ever reached in this puzzle.
   pub readonly best: Standing,
 }
+  // A hint comes from the search, for this necklace, and a swap or an undo drops it.
   claim if @hint is some(hint) { @game.is_right(hint) }
+  // `play` can't be called after a win.
   claim @game.stops_at_a_win()
+  // A swap or a hint raises `best` if it has to, and undo only goes back to a game that isn't won.
   claim @best.is_at_least(standing_of(@game, @hints_used, @had_free_hint))
+  // Only a win over par can be rewound, and `best` never falls.
   claim if @had_free_hint { @best.is_at_least(:over_par) }
+  // A win has no move to hint at. A hint is counted unless a rewind gave it, and a rewind stops
+  // where she can still make par.
   claim if @hint is some(hint) {
     not @game.is_won() and (@hints_used >= 1 or (@had_free_hint and @game.makes_par_by(hint)))
   }
+  // With no free hint, only a counted one can have kept a win at par from being perfect. That hint
+  // was gone by the time she won, so one that she has now was asked for later, and is a second.
   claim if @best is :at_par and not @had_free_hint {
     @hints_used >= if @hint is none { 1 } else { 2 }
   }
