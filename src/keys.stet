@@ -1,6 +1,6 @@
-// What each key does.
+// What each key does, in play and in a dialog.
 import extra/tui { Event, Key }
-import ./app { Action }
+import ./app { Action, App, Dialog }
 
 pub const descriptions: List<(Text, Text)> = [
   ("← →  a d", "move around the loop"),
@@ -17,8 +17,42 @@ pub const descriptions: List<(Text, Text)> = [
   ("q", "quit"),
 ]
 
+// It's for the view to listen for, since it works even in a window that's too small for the game.
+// In a dialog, `handle` takes it first.
+pub const quit: Key = :char('q')
+
+// The one answer that gives up a puzzle.
+const yes: Key = :char('y')
+
+// Does what an event asks of the game, and returns true if that has used it up. The rest are passed
+// on: q quits, Ctrl-C interrupts the program, and Ctrl-Z suspends it.
+pub fn handle(edit app: App, event: Event) -> Bool {
+  if event is not :key(_, _) { return false }
+  key = plain_key(event)
+  if app.dialog is some(dialog) {
+    if dialog is :give_up and key == yes { app.give_up() } else { app.close_dialog() }
+    return not is_passed_on(dialog, event)
+  }
+
+  pressed = key else return false
+  app.act(action_for(pressed) else return false)
+  true
+}
+
+// Any key closes a dialog. This says whether it then has its usual effect too.
+fn is_passed_on(closed: Dialog, event: Event) -> Bool {
+  match closed {
+    // The game's own keys aren't, but Ctrl-C and Ctrl-Z still work.
+    :help | :record => plain_key(event) is none
+
+    // The question says that any other key keeps the puzzle, so that's all that even Ctrl-Z does.
+    // Ctrl-C always has to be a way out.
+    :give_up => event is :key(:char('c'), :ctrl)
+  }
+}
+
 // Returns the key, if it was pressed by itself.
-pub fn plain_key(event: Event) -> Key? {
+fn plain_key(event: Event) -> Key? {
   match event {
     :key(key, :plain) => key
     :key(:char('h'), :ctrl) => :backspace  // as some terminals send it
@@ -26,7 +60,7 @@ pub fn plain_key(event: Event) -> Key? {
   }
 }
 
-pub fn action_for(key: Key) -> Action? {
+fn action_for(key: Key) -> Action? {
   match key {
     :right | :char('d') => :clockwise
     :left | :char('a') => :counterclockwise

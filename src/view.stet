@@ -22,7 +22,7 @@ const bad = Style { color: :red, bold: true }
 
 // `is_unsaved` says that her last change couldn't be saved.
 pub fn show(edit app: App, is_unsaved: Bool) {
-  if ui.is_pressed(:char('q')) { ui.quit() }
+  if ui.is_pressed(keys.quit) { ui.quit() }
   if app.is_spinning() and ui.every("spin", spin_period) { app.advance_spin() }
 
   ui.with_size((columns, rows) => {
@@ -31,7 +31,7 @@ pub fn show(edit app: App, is_unsaved: Bool) {
       return ui.text("Make the window at least {min_columns} by {min_rows}, or press q to quit.")
     }
 
-    handle_keys(edit app)
+    ui.intercept_keys(event => keys.handle(edit app, event))
     board(app, is_unsaved, columns)
     match app.dialog {
       some(:help) => help_dialog(is_unsaved)
@@ -39,25 +39,6 @@ pub fn show(edit app: App, is_unsaved: Bool) {
       some(:give_up) => give_up_dialog()
       none => {}
     }
-  })
-}
-
-fn handle_keys(edit app: App) {
-  ui.intercept_keys(event => {
-    key = keys.plain_key(event)
-    if app.dialog is some(:give_up) and event is :key(_, _) {
-      if key is some(:char('y')) { app.give_up() } else { app.close_dialog() }
-      return event is not :key(:char('c'), :ctrl)
-    }
-
-    if app.dialog is not none and event is :key(_, _) {
-      app.close_dialog()
-      return key is not none  // The rest are passed on, so that Ctrl-C and Ctrl-Z still work.
-    }
-
-    pressed = key else return false
-    app.act(keys.action_for(pressed) else return false)
-    true
   })
 }
 
