@@ -51,7 +51,7 @@ These are the ones that neither SPEC.md nor README.md gives.
   keeps the puzzle.
 - y has no use but to answer n's question.
 - Letter keys are lower case only, so they do nothing with Caps Lock on.
-- While the window is too small to show the game, she can still quit.
+- While the window is too small to show the game, its keys are ignored, except for quitting.
 - An Enter that's typed before the game has taken the terminal is dropped, though the keys around it
   are played.
 

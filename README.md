@@ -1,17 +1,35 @@
 # Necklace Swap Puzzle
 
-Turn one bead necklace into another in as few moves as you can. A move swaps one side of a rule for
-the other, such as red and blue for a single green, or back again. Rules match across the clasp, a
-turned copy of the target wins, and par is the true shortest solution.
+This is a puzzle game for the terminal. You have a loop of colored beads, and you try to turn it
+into a target necklace in as few moves as you can. A move swaps one side of a rule for the other,
+such as red and blue for a single green, or back again. Rules match across the clasp, and a turned
+copy of the target wins. You play against par, which is the length of the true shortest solution.
+
+## Your first puzzle
+You need Stet, and a UTF-8 terminal of at least 74 by 20. Every bead carries its letter, so you
+don't need color. Build the game, and start a practice puzzle:
 
     stet build
+    tmp/main --seed 7
+
+Read clockwise from the clasp (∞), your necklace is GRRR and the target is BRRRR. Rule 1 is GG ↔ B,
+rule 2 is GRR ↔ R, and par is 2.
+
+1. Press `2` to pick rule 2, `d` to move the arrow to the first R, and `Enter`. That R becomes GRR,
+   so you have GGRRRR.
+2. Press `1` to pick rule 1, `a` to move back to the first G, and `Enter`. GG becomes B.
+
+The screen then says:
+
+    Solved in 2 moves. That's par: there's no shorter way! A perfect win.
+
+Press `n` for level 2, or `q` to quit.
+
+## How to play
     tmp/main                       # carries on where you stopped
     tmp/main --level 5             # goes from there to level 5
     tmp/main --save FILE           # uses another save
     tmp/main --level 5 --seed 7    # practice: the same puzzles each time, and no save
-
-It needs a UTF-8 terminal of at least 74 by 20, and the beads grow with the window. Every bead
-carries its letter, so it can be played without color.
 
 | Key | What it does |
 |-|-|
@@ -22,149 +40,103 @@ carries its letter, so it can be played without color.
 | u or Backspace | Undo, which is free |
 | r | Restart the puzzle |
 | b | After a win over par, go back to where you lost par, with a free hint |
-| h | Hint: select the first move of a shortest route |
-| n | New puzzle, or the next level after a win. It asks before you give up one that you've begun, and only y says yes |
-| + - | A harder or an easier level. Each level keeps its puzzle until you come back |
-| p | Your record: solved, at par, perfect and given up, for each level |
-| ? | Help |
+| h | Select the first move of a shortest route, as a hint |
+| n | Get a new puzzle, or go to the next level after a win |
+| + - | Go to a harder or an easier level |
+| p | See your record: solved, at par, perfect and given up, for each level |
+| ? | See the help |
 | q | Quit |
 
 A rule is read clockwise from the arrow, in whichever direction matches there. Dots mark the other
-places where the chosen rule fits, and ticks mark the rules that fit at the arrow. The ten levels go
-from par 2, with two rules and up to six beads, to par 10, with five rules and up to ten beads.
+places where the chosen rule fits, and ticks mark the rules that fit at the arrow. Any key closes
+the help or the record. The beads grow with the window.
 
-A win is perfect if it's at par and you took no hint in that puzzle before it. Each puzzle counts
-once in your record, by its best win. Each deal is its own puzzle there, even if it repeats an
-earlier one. The hint that b gives isn't in the result's count, but it's still a hint: a win after
-it can be at par, and can't be perfect.
+**Levels.** The ten levels go from par 2, with two rules and up to six beads, to par 10, with five
+rules and up to ten beads. Any win opens the next level, and level 10 repeats with new puzzles. Each
+level keeps its puzzle until you come back, unless you leave with a win on the screen.
+
+**Giving up.** Once you've made a swap or taken a hint in a puzzle, and until you first win it, n
+asks before it gives that puzzle up. Only y says yes, and any other key keeps it.
+
+**Your record.** A puzzle counts once, by its best win, from the moment of that win. Each deal is
+its own puzzle, even if it repeats an earlier one. A win is perfect if it's at par and you took no
+hint in that puzzle before it. The result says how many hints you took. It leaves out the one that b
+gives, but that's still a hint, so a win after it can be at par and can't be perfect.
 
 ## The save
 Every change is saved in `~/.local/share/necklace/save.json`, or in
 `$XDG_DATA_HOME/necklace/save.json` if that variable is set. On Windows it's under `%LOCALAPPDATA%`.
-An empty file beside the save, with `.lock` added to its name, keeps a second game out. It stays
-there afterward. If it's there at the start and can't be used, for any reason, the game names it,
-says why and exits with 1, leaving the save untouched. If there's none and none can be made, the
-game starts with "Not saved".
 
-If the save is in use, can't be read or holds what play couldn't have produced, the game says why,
-leaves it alone and exits with 1. If it's in use, quit the other game. Otherwise, move it away to
-start as a new player. If saving fails, you play on, and the screen says "Not saved" until a later
-change is saved.
+**If the save can't be used,** the game says why, leaves it alone and exits with 1. That happens if
+it's in use, can't be read, or holds what play couldn't have produced. If it's in use, quit the
+other game. Otherwise, move it away to start as a new player.
 
-A game doesn't write over a save whose contents have changed since it last read or wrote it, as when
-you restore a backup, or a second game gets past a deleted lock. It plays on with "Not saved", and
-leaves that save alone, also as it ends. Nothing is merged. A save that's merely gone is written
-afresh, if its folder is there. There's one limit: the game looks at the save just before it puts
-the new file in its place, and a copy or a move that comes in that instant can still be lost. So
-it's safest to quit before you restore a backup.
+**A lock keeps a second game out.** It's an empty file beside the save, with `.lock` added to its
+name, and it stays there afterward. If it's there at the start and can't be used, for any reason,
+the game names it and stops in the same way. If there's none and none can be made, the game starts
+with "Not saved".
 
-The game tries once more as it ends. If a change is still unsaved, it prints one line on standard
-error, which names the save and says why, or says that there's no home folder. After q it then exits
+**If saving fails,** you play on, and the screen says "Not saved" until a later change is saved. The
+game tries once more as it ends. If a change is still unsaved, it prints one line on standard error,
+which names the save and says why, or says that there's no home folder. After q, it then exits
 with 1. After Ctrl-C or a signal, the exit status is the same whether or not all was saved.
 
+**If something else changes the save's contents,** the game doesn't write over it, even as it ends.
+That happens when you restore a backup, or when a second game gets past a deleted lock. You play on
+with "Not saved", and nothing is merged. A save that's merely gone is written afresh, if its folder
+is there. It's safest to quit before you restore a backup, because one that arrives in the instant
+between the game's last look and its write can still be lost.
+
 ## What's proved
-These hold for any rules, necklaces and length limit, within one run of the game. That a save
-carries your puzzles, hints and record unchanged into the next run is only tested.
+The compiler proves these for any rules, necklaces and length limit, within one run of the game. The
+proofs go from an action, such as undo, to the state that it leaves, so they say nothing about keys
+or the screen. Nor do they show that a call finishes, or that nothing panics: an index or a sum that
+the compiler couldn't prove safe is checked as the game runs.
 
-**Moves and par**
-- A move swaps one side of a rule for the other, in either direction and even across the clasp, and
-  keeps within the length limit. Until you've won, no such move is refused, and after that all are.
-- You've won exactly when your necklace is a turned copy of the target.
-- Every puzzle can be solved in par, and not in fewer moves, under the limit that you have. It stays
-  solvable whatever you play.
-- Your necklace is what your moves have made of the start, up to how it's turned.
-- Applying a move gives the necklace that was worked out for its preview, and costs one move. One
-  that can't be played changes nothing.
-- Undo leaves the necklace and the count of moves as they were before the move. Restart gives back
-  the same puzzle's start, with no moves.
+- **Par is true.** Every puzzle can be solved in par and no fewer moves, under the length limit that
+  you have. It stays solvable whatever you play.
+- **Moves follow the rules.** Until you've won, you can select and play exactly the swaps that a
+  rule and the limit allow, in either direction and across the clasp. Each costs one move and gives
+  the necklace that was worked out for its preview. You've won exactly when you have a turned copy
+  of the target.
+- **Undo is free.** It gives back the necklace and the move, and a restart gives back the start.
+  Moving the cursor, picking a rule or taking a hint leaves your necklace and moves alone.
+- **A hint is right.** It's the first move of a shortest route from your necklace, with the exact
+  number of moves left. It's counted unless you've had one since a move was last made or taken back,
+  and a restart doesn't clear the count.
+- **Going back takes no more than it has to.** It stops just before the first move that put par out
+  of reach, keeps your earlier moves, and selects a hint that isn't counted.
+- **Your puzzles are kept.** One that you set aside is kept unchanged, and asking for a new
+  one never drops one that you've begun and have never won. Any win opens the next level.
+- **Your record is exact.** Only a winning swap or giving up changes it. A win adds only the counts
+  that its puzzle hadn't earned, and after a hint, even a free one, no swap makes a puzzle perfect.
+- **Each puzzle suits its level,** whether it's dealt or read from a save. It has the par, number of
+  rules and limit that src/levels.stet lists. Both necklaces have at least four beads and two
+  colors, and there are at least three opening moves. Some shortest solution uses two or more rules,
+  and leaves out at most one. The colors, the openings and the use of rules are checked for every
+  puzzle, and the proof is that none gets past that check.
+- **The save is compared before it's replaced.** The game asks to replace only a missing file, or
+  the bytes that it has noted as its own, and saving notes only bytes that it tried to write.
+  Nothing is saved while a save is being opened, and practice doesn't open one.
 
-**Choosing a move**
-- Until you've won, you can select any move. The cursor and the choice of rule each step one place
-  either way round their loop, and any rule can be picked by its number.
-- The places that are worked out for the dots and Tab are exactly those where the rule can be played.
-- Moving the cursor, picking a rule, taking a hint, and opening or closing the help or the record
-  leave your puzzle, necklace and moves alone. The cursor is always on a bead.
-
-**Hints and going back**
-- You can get a hint until you've won. It's the first move of a shortest route from your necklace,
-  its count of the moves left is exact, and it's dropped when you make or take back a move.
-- A hint adds one to your count of hints, unless you've had one since a move was last made or taken
-  back. Only a new puzzle clears the count, so restarting doesn't.
-- Going back from a win over par leaves you just before the first move that put par out of reach.
-  You can still make par from there, and couldn't after that move. The moves that stay, and the
-  necklaces that undo goes back through, are the ones that you had.
-- Going back selects a hint, which adds nothing to your count of hints. Without a win over par on
-  the screen, going back changes nothing.
-- Only a counted hint, going back, or asking for another puzzle or level can make you wait for the
-  search for a shortest route.
-
-**Levels and your record**
-- With a win on the screen, even one over par, asking for a new puzzle goes up a level, as far as
-  level 10. Without one, you stay at your level.
-- Going to another level leaves your record as it was, and sets your puzzle aside unchanged, unless
-  its win is on the screen. Then it's finished. A level deals a puzzle only if it has none waiting.
-- Once you've made a swap or taken a hint in a puzzle, and until you first win it, asking for a new
-  one only asks whether to give up. Giving up adds one to that level's "given up", and no other count.
-- Apart from that, only a winning swap changes your record. It adds one to each count that the win
-  earns and that the puzzle hadn't earned before. After a hint, even a free one, no swap makes that
-  puzzle perfect.
-
-**The save**
-- Practice doesn't open a save, and nothing is saved while one is being opened. That a save that's
-  damaged or in use then stops the game, and so is left alone, is only tested.
-- The game replaces a file in only one way, by a library call that first compares it with what the
-  game expects. It expects no file, or the bytes that it has noted as its own, and saving notes none
-  but those that it tried to write. That it starts from the bytes that it read, and that all this
-  keeps other games' saves and your backups, is only tested.
-
-**Each puzzle** that's dealt, at any level and from any seed, or read from a save, whatever it holds
-- It has the par, the number of rules and the length limit that src/levels.stet gives its level.
-- Both necklaces have at least four beads and two colors, and there are at least three opening moves.
-- Some shortest solution uses two or more rules, and leaves out at most one.
-
-Dealing ensures the colors, the opening moves and the use of rules by checking each puzzle, and
-drawing another if it falls short. Reading a save makes the same check. The proof is that none
-gets past it.
-
-## Where the proofs stop
-They begin at an action, such as "apply" or "restart", and end at the state that it leaves. They say
-nothing about which key gives which action, or about what's drawn. They're about calls that return,
-so they don't show that dealing and searching finish, or that nothing panics. Indexes, arithmetic
-and `require` lines that the compiler couldn't prove are checked at run time.
+`stet prove --list-claims` lists these claims and the smaller ones behind them.
 
 ## What's only tested
-- All that's drawn. src/play.tests types random keys into dealt puzzles of every level, in windows
-  of many sizes, and reads the screen's text back after each key:
-  - The score, the rules, both rings and the arrow agree with the game.
-  - The ticks, dots, brackets and preview rows agree with a slow, separate model.
-  - Enter gives the necklace that the After row showed, and u and r bring back the earlier ones.
-  - The hint line and the result are right after detours. Their distances come from the proved
-    search, which is run on the rules and necklaces that the screen shows.
-  - b is offered only on a win over par, and brings back the last necklace that could make par.
-  - At levels 1 to 5, a player who has only the screen and the model makes par.
-- Which key gives which action, where Tab takes the cursor, that any key closes a dialog, that only
-  y gives up, however long other keys are held, and that keys are ignored in a window that's too
-  small.
-- The record's table and its totals, and when the result says "perfect".
-- That a save opens with the same puzzles and record, after each step of random play, and that every
-  dealt puzzle is accepted from one. Also that it remembers a free hint, and that older saves open.
-- That a save is refused for a false par, an illegal move, impossible counts, or rules and colors
-  that its level wouldn't deal.
-- The file itself. The tests in src/scenarios run the program on a simulated machine, with kills, power cuts,
-  a full disk, several games at once, locks that are deleted or can't be used, and backups that are
-  restored during play.
-- The line about unsaved progress, and the exit status, for each way of ending the game.
-- That each dot and arrow is nearest to its own bead, the colors, and the spin after a win.
-- The numbers in the table of levels, and that a seed repeats its puzzles.
-- That dealing and searching finish. Nothing bounds their time, and the screen waits for them. At
-  level 10, the slowest of 8,000 deals took 0.6 s. In all but two of those puzzles, hints after long
-  random detours took under a second. In the worst, a hint took 1 s at 30 moves from the target, and
-  5 s at 80. b only searches from necklaces on or next to a shortest route, so it took at most
-  0.03 s in 150 puzzles at level 10, and 0.1 s after a million moves.
+- **The keys and the screen are tested** by typing random keys into puzzles of every level, in
+  windows of many sizes, and reading the screen back. The marks and the preview are compared with a
+  slow, separate model, and the distances in hints with the proved search. Other tests cover each
+  key, the dialogs, the record's table, the colors and the spin after a win.
+- **The rest of saving is tested.** That includes that the next run has the same puzzles, hints and
+  record, that older saves open, that a damaged or busy save is refused, that other games' saves and
+  your backups are kept, and what the game says as it ends. The tests of the file use a simulated
+  machine, with kills, power cuts, a full disk and several games at once.
+- **The levels' numbers are tested,** and so is that a seed repeats its puzzles.
+- **Nothing bounds the time to deal or search,** and the screen waits for both. At level 10, the
+  slowest of 8,000 deals took 0.6 s. In all but two of those puzzles, hints after long detours took
+  under a second. In the worst, a hint took 5 s at 80 moves from the target. b took 0.1 s after a
+  million moves.
 
-The tests also compare moves, par and hints with the model, and test/run.stet kills the built
-program with a puzzle at every level, starts it again and solves the one at level 10. It also
-restores a backup under an open game.
+To check it all, run `stet prove --thorough`, and then `stet test --thorough --scripts`.
 
 ## Where things are
 | In src/ | What it has |
@@ -175,6 +147,14 @@ restores a backup under an open game.
 | game, attempt | A puzzle's moves, and its hints and best win |
 | app, record | Each level's puzzle and counts, and the cursor and actions around them |
 | save, store | What a save holds and how it's checked, and its file and lock |
-| keys, view, ring, paint | The keys and the screen |
-| proofs/ | The lemmas behind the claims |
+| keys | What each key does, in play and in a dialog |
+| view, ring, paint | The screen |
+| main | The options, and how a run starts and ends |
+| proofs/ | The lemmas behind the claims, and what app's claims mean |
 | model.tests, screen.tests | The slow model, and the reader of the screen, which call none of the program's code |
+| fixtures.tests, player.tests | The puzzles that tests share, and the player who types keys into the view |
+| play.tests, give_up.tests, rewind.tests | Tests of random play, of n's question, and of b |
+| scenarios/ | Tests of the whole program on a simulated machine, mostly of the save |
+
+Each other .tests file tests the module that it's named for. test/run.stet plays the built program
+on a real terminal, saved/ records the save's layout, and the top proofs/ keeps slow proofs.

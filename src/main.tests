@@ -38,6 +38,16 @@ test "the options choose the level and the puzzle" {
   expect last_screen() == screen_after("", App.new(4, random.new(7)))
 }
 
+test "README.md's first puzzle goes as it says" {
+  run_as_written()
+  Env.arguments = ["--seed", "7"]
+  Stdin.after(1s, "2d\r1a\r")
+  Stdin.after(2s, "q")
+  expect main() == 0
+  expect last_screen()
+    .contains("Solved in 2 moves. That's par: there's no shorter way! A perfect win.")
+}
+
 test "a seed deals the puzzle that it always has" {
   run_as_written()
   Env.arguments = ["--level", "10", "--seed", "7"]
